@@ -1,0 +1,18 @@
+# Notes
+
+## Open questions
+- **Does a good round-trip time reset the round-trip count?** The spec's summary says that "one good
+  report resets only the loss counter", which could mean that the round-trip count is never reset.
+  But it also counts *consecutive* reports, and moves that count by each report's own reading. So
+  here an acceptable round-trip time resets the round-trip count, and nothing else. That is also the
+  reading that halts fewer streams.
+
+## What must always hold
+1. My stream is halted only after a full window of reports in a row were bad in both loss and
+   round-trip time. One bad moment never stops it.
+2. My stream is halted as soon as that has happened.
+3. Acceptable loss resets the loss count and nothing else. The round-trip count follows the
+   report's own round-trip time.
+4. An endpoint that's down, or that sends nonsense, changes neither count.
+5. A halted stream's handler runs exactly once, and its endpoint isn't dialed again.
+6. Trouble with one stream's endpoint or handler doesn't hold up or halt another stream.
