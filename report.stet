@@ -1,6 +1,12 @@
 // The reception report that a relay publishes.
 
-pub type Fraction = F64 where 0.0 <= it <= 1.0
-pub type Milliseconds = F64 where it >= 0.0 and it.is_finite()
+import json { Json }
 
-pub data Report { loss_fraction: Fraction, round_trip_ms: Milliseconds }
+pub type Fraction = F64 where 0.0 <= it <= 1.0, "must be 0 to 1"
+pub type Milliseconds = F64 where it >= 0.0 and it.is_finite(), "must be finite and not negative"
+
+// Neither reading has a default, since a missing one would then pass for a good one.
+pub data Report is Json { loss_fraction: Fraction, round_trip_ms: Milliseconds }
+
+// Skips any other fields that the relay sends.
+pub fn Report.parse(body: [u8]) -> Report fails json.Error { json.decode<Report>(body) }
