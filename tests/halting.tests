@@ -1,0 +1,55 @@
+import breaker { Endpoints, Reply, Stream, Window }
+import ./helpers {
+  FakePlayer, Player, bad, endpoint, garbled, good, lossy, monitor_for, slow, stream,
+}
+
+with breaker
+with Player = FakePlayer {}
+
+// Plays a script to one stream. Returns the number of the dial that halted it, counting from 1.
+fn halting_dial(window: Window, replies: [Reply]) -> Int? {
+  Endpoints.script(endpoint("a"), replies)
+  has_ended = monitor_for(10m, () => breaker.register(stream("a", window)))
+  expect Player.halted.size == if has_ended { 1 } else { 0 }
+  if has_ended { Endpoints.dial_count(endpoint("a")) } else { none }
+}
+
+test "a full window of bad reports halts the stream once, and ends the dialing" {
+  expect halting_dial(3, [bad, bad, bad, bad, bad, bad, bad]) == 3
+}
+
+test "a window of one halts at the first bad report" {
+  expect halting_dial(1, [good, lossy, slow, bad, bad]) == 4
+}
+
+test "bad moments that are shorter than the window don't halt it" {
+  expect halting_dial(3, [bad, bad, each(good, lossy, slow), bad, bad, good]) is none
+}
+
+test "loss alone or round-trip time alone never halts it" {
+  expect halting_dial(3, List.filled(20, each(lossy, slow))) is none
+}
+
+test "the count that's ahead waits for the other" {
+  ahead = each(lossy, slow)
+  expect halting_dial(3, [ahead, ahead, ahead, ahead, bad, bad, bad, bad]) == 7
+}
+
+test "a poll with no usable report neither resets the counts nor adds to them" {
+  gap = each(garbled, Reply.unreachable, Reply.silent, Reply.body(`{"loss_fraction": 0}`))
+  expect halting_dial(3, [bad, gap, bad, gap, gap, gap, bad, bad]) == 7
+}
+
+test "the first poll is at once, and the next ones follow the interval and the timeout" {
+  Endpoints.script(endpoint("a"), [bad, :silent, bad])
+  started = Clock.monotonic()
+  expect monitor_for(1h, () => {
+    breaker.register(Stream { ..stream("a", 2), interval: 10s, timeout: 3s })
+  })
+
+  expect Clock.monotonic() - started == 23s
+}
+
+test "with no streams, there's nothing to wait for" {
+  expect monitor_for(1s, () => {})
+}

@@ -1,0 +1,41 @@
+// What the tests in this folder share. They see the package as an importer does.
+
+import breaker { Reply, Stream, Thresholds, Window }
+import sim
+import tasks
+
+pub const good: Reply = :report(0.0, 20ms)
+pub const lossy: Reply = :report(0.5, 20ms)
+pub const slow: Reply = :report(0.0, 900ms)
+pub const bad: Reply = :report(0.5, 900ms)
+pub const garbled: Reply = :body("<html>")
+
+// Stands for whatever a handler would call to stop a stream.
+pub port Player {
+  halt(name: Str)
+}
+
+pub shared data FakePlayer { halted: List<Text> = [] }
+
+pub FakePlayer is Player {
+  fn halt(edit self, name: Str) { @halted.push(name) }
+}
+
+pub fn endpoint(name: Str) -> Url { "http://relay.example/{name}" }
+
+pub fn stream(name: Str, window: Window) -> Stream {
+  Stream {
+    endpoint: endpoint(name),
+    thresholds: Thresholds { loss: 0.05, round_trip: 300ms },
+    window,
+    halt: () => Player.halt(name),
+  }
+}
+
+// Monitors for at most this long. Returns whether `monitor` ended by itself before then.
+pub fn monitor_for(time: Duration, body: scope fn()) -> Bool {
+  sim.set_max_delay(0ms)
+  started = Clock.monotonic()
+  tasks.limit_waits(time, () => breaker.monitor(body))
+  Clock.monotonic() - started < time
+}
