@@ -30,27 +30,49 @@ pub data Stream {
   timeout: Period = 5s,   // how long a poll waits before it takes the endpoint to be unreachable
 }
 
+// A stream that has been registered. Dropping this doesn't stop the polling.
+pub type Registration { run: runs.Run }
+
 // Runs `body`, which registers the streams. Returns once `body` has returned and every stream has
-// been halted, or once the caller is canceled.
-pub fn monitor<E>(body: scope fn() fails E) fails E uses tasks { runs.scope(body) }
+// been halted or unregistered. If the caller is canceled or `body` fails, all polling stops.
+pub fn monitor<E>(body: scope fn() fails E) fails E uses tasks {
+  runs.scope(() => {
+    body() catch e {
+      runs.stop_all()  // Otherwise the failure would wait for every healthy stream, forever.
+      fail e
+    }
+  })
+}
 
 // Starts to poll a stream's endpoint in the background. Call it at any time inside `monitor`, even
 // from a halt handler.
-pub fn register(take stream: Stream) uses tasks, Endpoints.fetch {
-  _ = runs.start(() => watch(stream))
+pub fn register(take stream: Stream) -> Registration uses tasks, Endpoints.fetch {
+  Registration { run: runs.start(() => watch(stream)) }
 }
+
+// Stops the polling without halting the stream, as when its broadcast has ended. It does nothing
+// to a stream that's already halted or unregistered.
+pub fn Registration.unregister(self) uses tasks { @run.stop() }
 
 fn watch(stream: Stream) {
   var counted = Counts {}
   loop {
-    if poll(stream.endpoint, stream.timeout) is :report(latest) {
+    polled = poll(stream.endpoint, stream.timeout)
+
+    // A report may arrive just as the stream is unregistered.
+    if tasks.is_canceled() { return }
+
+    if polled is :report(latest) {
       counted.add(latest, stream.thresholds)
-      if counted.have_reached(stream.window) { return stream.halt() }
+      if counted.have_reached(stream.window) { return halt(stream) }
     }
 
     if tasks.sleep(stream.interval) is not :woke { return }
   }
 }
+
+// A handler gets no second try, so one that has begun is given time to finish after a cancel.
+fn halt(stream: Stream) { as_cleanup(() => stream.halt()) }
 
 type Poll = report(Report) | unusable(Text)
 

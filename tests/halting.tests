@@ -9,7 +9,7 @@ with Player = FakePlayer {}
 // Plays a script to one stream. Returns the number of the dial that halted it, counting from 1.
 fn halting_dial(window: Window, replies: [Reply]) -> Int? {
   Endpoints.script(endpoint("a"), replies)
-  has_ended = monitor_for(10m, () => breaker.register(stream("a", window)))
+  has_ended = monitor_for(10m, () => { _ = breaker.register(stream("a", window)) })
   expect Player.halted.size == if has_ended { 1 } else { 0 }
   if has_ended { Endpoints.dial_count(endpoint("a")) } else { none }
 }
@@ -44,7 +44,7 @@ test "the first poll is at once, and the next ones follow the interval and the t
   Endpoints.script(endpoint("a"), [bad, :silent, bad])
   started = Clock.monotonic()
   expect monitor_for(1h, () => {
-    breaker.register(Stream { ..stream("a", 2), interval: 10s, timeout: 3s })
+    _ = breaker.register(Stream { ..stream("a", 2), interval: 10s, timeout: 3s })
   })
 
   expect Clock.monotonic() - started == 23s

@@ -1,0 +1,122 @@
+// Streams that come and go, and streams that are watched side by side.
+
+import breaker { Endpoints, Stream }
+import sim
+import tasks
+import ./helpers { FakePlayer, Player, bad, endpoint, good, monitor_for, stream }
+
+with breaker
+with Player = FakePlayer {}
+
+type BadSetting {}
+
+fn halt_after(time: Duration, name: Str) {
+  if tasks.sleep(time) is :woke { Player.halt(name) }
+}
+
+test "each stream has its own counts, window and handler" {
+  Endpoints.script(endpoint("a"), [bad, bad, bad, bad])
+  Endpoints.script(endpoint("b"), [bad, good, bad, good])
+  Endpoints.script(endpoint("c"), [bad, bad, bad, bad])
+  expect not monitor_for(9.5s, () => {
+    for (name, window) in [("a", 3), ("b", 2), ("c", 2)] {
+      _ = breaker.register(stream(name, window))
+    }
+  })
+
+  expect Player.halted == ["c", "a"]
+  expect ["a", "b", "c"].map(name => Endpoints.dial_count(endpoint(name))) == [3, 10, 2]
+}
+
+test "a silent endpoint, a stuck handler and one that panics don't hold up another stream" {
+  sim.allow_panics(1)
+  Endpoints.script(endpoint("silent"), [:silent])
+  for name in ["stuck", "panics", "a"] { Endpoints.script(endpoint(name), [bad, bad, bad]) }
+  _ = monitor_for(2.5s, () => {
+    _ = breaker.register(Stream { ..stream("silent", 1), timeout: 1h })
+    _ = breaker.register(Stream { ..stream("stuck", 1), halt: () => halt_after(1h, "stuck") })
+    _ = breaker.register(Stream { ..stream("panics", 2), halt: () => panic("the handler's bug") })
+    _ = breaker.register(stream("a", 3))
+  })
+
+  expect Player.halted == ["a"]
+  expect sim.panic_count() == 1
+  expect Endpoints.dial_count(endpoint("panics")) == 2
+}
+
+test "a handler can register a fallback stream" {
+  for name in ["main", "fallback"] { Endpoints.script(endpoint(name), [bad, bad]) }
+  expect monitor_for(1m, () => {
+    _ = breaker.register(Stream {
+      ..stream("main", 2),
+      halt: () => { _ = breaker.register(stream("fallback", 2)) },
+    })
+  })
+
+  expect Player.halted == ["fallback"]
+}
+
+test "a stream outlasts the deadline of the code that registered it" {
+  Endpoints.script(endpoint("a"), [bad, bad, bad])
+  expect monitor_for(1m, () => {
+    _ = tasks.limit_waits(100ms, () => breaker.register(stream("a", 3)))
+  })
+
+  expect Player.halted == ["a"]
+}
+
+test "an unregistered stream is neither dialed nor halted, and the others go on" {
+  for name in ["a", "b"] { Endpoints.script(endpoint(name), [bad, bad, bad]) }
+  expect monitor_for(1m, () => {
+    registration = breaker.register(stream("a", 3))
+    _ = breaker.register(stream("b", 3))
+    _ = tasks.sleep(1.5s)
+    registration.unregister()
+    registration.unregister()
+  })
+
+  expect Player.halted == ["b"]
+  expect Endpoints.dial_count(endpoint("a")) == 2
+}
+
+test "a stream that's unregistered as its last report arrives isn't halted afterward" {
+  Endpoints.script(endpoint("a"), [bad, bad])
+  simulate(only: [], () => breaker.monitor(() => {
+    registration = breaker.register(stream("a", 2))
+    _ = tasks.sleep(1s)
+    registration.unregister()
+    Player.halt("unregistered")
+  }))
+
+  expect Player.halted.last() == "unregistered"
+}
+
+test "a handler that has begun gets to finish" {
+  Endpoints.script(endpoint("a"), [bad])
+  is_unregistered = each(false, true)
+  _ = monitor_for(2s, () => {
+    registration = breaker.register(Stream { ..stream("a", 1), halt: () => halt_after(4s, "a") })
+    _ = tasks.sleep(1s)
+    if is_unregistered { registration.unregister() }
+  })
+
+  expect Player.halted == ["a"]
+}
+
+test "a cancel stops the polling and halts nothing" {
+  Endpoints.script(endpoint("a"), [bad, each(bad, :silent), bad, bad])
+  expect not monitor_for(1.5s, () => { _ = breaker.register(stream("a", 3)) })
+  _ = tasks.sleep(1m)
+  expect Player.halted.is_empty()
+  expect Endpoints.dial_count(endpoint("a")) == 2
+}
+
+test "a failure while registering stops the polling, and reaches the caller at once" {
+  started = Clock.monotonic()
+  expect tasks.limit_waits(1h, () => breaker.monitor(() => {
+    _ = breaker.register(stream("a", 3))
+    fail BadSetting {}
+  })) fails BadSetting {}
+
+  expect Clock.monotonic() - started < 1s
+}
