@@ -6,6 +6,7 @@ pub module
 import json
 import runs
 import tasks
+import web
 import ./counts { Counts }
 import ./report { Report }
 
@@ -19,6 +20,23 @@ pub type Period = Duration where it > 0s
 pub port Endpoints {
   // Gets the endpoint's latest report, or says why it couldn't. The caller limits the wait.
   fetch(endpoint: Url) dials endpoint within forever -> body(List<u8>) | unreachable(Text)
+}
+
+default Endpoints = OverHttp {}
+
+// Fetches each report with a GET. The body of any response but a 2xx isn't a report.
+pub data OverHttp {}
+
+pub OverHttp is Endpoints {
+  fn fetch(self, endpoint: Url) -> Endpoints.fetch uses tasks, Clock, Http.send {
+    // The stream's own timeout applies, which may be longer than the client's default.
+    match web.send(endpoint, web.Request { timeout: forever }) {
+      :response(response) if response.ok() => :body(response.body)
+      :response(response) => :unreachable("status {response.status}")
+      :timed_out | :canceled(_) => :canceled
+      other => :unreachable(other.describe())
+    }
+  }
 }
 
 pub data Stream {

@@ -1,0 +1,32 @@
+// These tests leave `Endpoints` to its default, and fake the HTTP below it.
+
+import breaker
+import web { Http }
+import ./helpers { FakePlayer, Player, monitor_for, stream }
+
+with Http = web.FakeHttp {}, Player = FakePlayer {}
+
+const bad_report = `{"loss_fraction": 0.5, "round_trip_ms": 900}`
+const good_report = `{"loss_fraction": 0, "round_trip_ms": 20}`
+
+test "each poll is a GET of the stream's endpoint" {
+  Http.by_url["http://relay.example/a"] = web.reply(200, bad_report)
+  expect monitor_for(1m, () => { _ = breaker.register(stream("a", 2)) })
+  expect Player.halted == ["a"]
+  expect Http.sent.map(sent => "{sent.method} {sent.url}")
+    == ["GET http://relay.example/a", "GET http://relay.example/a"]
+}
+
+test "a call that doesn't end in a 2xx changes neither count, whatever its body" {
+  body = each(good_report, bad_report)
+  gap: web.SendResult = each(
+    web.reply(302, body),
+    web.reply(404, body),
+    web.reply(503, body),
+    :timed_out,
+    :invalid("no such scheme"),
+  )
+  Http.replies = [web.reply(200, bad_report), gap, web.reply(200, bad_report)]
+  expect monitor_for(1m, () => { _ = breaker.register(stream("a", 2)) })
+  expect Http.sent.size == 3
+}
