@@ -40,6 +40,7 @@ pub OverHttp is Endpoints {
 }
 
 pub data Stream {
+  name: Text,  // for the log, which leaves out the endpoint since that may hold a stream key
   endpoint: Url,
   thresholds: Thresholds,
   window: Window,
@@ -64,7 +65,7 @@ pub fn monitor<E>(body: scope fn() fails E) fails E uses tasks {
 
 // Starts to poll a stream's endpoint in the background. Call it at any time inside `monitor`, even
 // from a halt handler.
-pub fn register(take stream: Stream) -> Registration uses tasks, Endpoints.fetch {
+pub fn register(take stream: Stream) -> Registration uses tasks, Log, Endpoints.fetch {
   Registration { run: runs.start(() => watch(stream)) }
 }
 
@@ -73,12 +74,15 @@ pub fn register(take stream: Stream) -> Registration uses tasks, Endpoints.fetch
 pub fn Registration.unregister(self) uses tasks { @run.stop() }
 
 fn watch(stream: Stream) {
-  var counted = Counts {}
+  var counted = Counts {}, was_usable = true
   loop {
     polled = poll(stream.endpoint, stream.timeout)
 
     // A report may arrive just as the stream is unregistered.
     if tasks.is_canceled() { return }
+
+    log_change(stream.name, was_usable, polled)
+    was_usable = polled is :report(_)
 
     if polled is :report(latest) {
       counted.add(latest, stream.thresholds)
@@ -92,14 +96,23 @@ fn watch(stream: Stream) {
 // A handler gets no second try, so one that has begun is given time to finish after a cancel.
 fn halt(stream: Stream) { as_cleanup(() => stream.halt()) }
 
-type Poll = report(Report) | unusable(Text)
+type Poll = report(Report) | unusable(LogLine)
 
 fn poll(endpoint: Url, timeout: Period) -> Poll {
   match tasks.limit_waits(timeout, () => Endpoints.fetch(endpoint)) {
     :body(body) =>
       :report(Report.parse(body) catch json.Error(e) { return :unusable("malformed report: {e}") })
-    :unreachable(reason) => :unusable(reason)
+    :unreachable(reason) => :unusable("unreachable: {reason}")
     :timed_out | :canceled => :unusable("no answer within {timeout}")
     :malformed => :unusable("the call broke")
+  }
+}
+
+// A stream with no reports can't be halted, so the operator has to hear of it. Only changes are
+// logged, since an endpoint may be down for hours.
+fn log_change(name: Str, was_usable: Bool, polled: Poll) {
+  match polled {
+    :unusable(reason) => if was_usable { Log.line("breaker: no reports for {name}: {reason}") }
+    :report(_) => if not was_usable { Log.line("breaker: reports for {name} have resumed") }
   }
 }

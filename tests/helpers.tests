@@ -25,6 +25,7 @@ pub fn endpoint(name: Str) -> Url { "http://relay.example/{name}" }
 
 pub fn stream(name: Str, window: Window) -> Stream {
   Stream {
+    name,
     endpoint: endpoint(name),
     thresholds: Thresholds { loss: 0.05, round_trip: 300ms },
     window,
