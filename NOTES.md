@@ -6,6 +6,9 @@
   But it also counts *consecutive* reports, and moves that count by each report's own reading. So
   here an acceptable round-trip time resets the round-trip count, and nothing else. That is also the
   reading that halts fewer streams.
+- **What if a relay publishes less often than it's polled?** One bad report would then be fetched a
+  window's worth of times, and halt the stream. The spec gives no report format, so this one has an
+  optional `sequence` that lets a repeat be skipped. Without it, every answer counts as a new report.
 
 ## What must always hold
 1. My stream is halted only after a full window of reports in a row were bad in both loss and

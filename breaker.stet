@@ -74,7 +74,7 @@ pub fn register(take stream: Stream) -> Registration uses tasks, Log, Endpoints.
 pub fn Registration.unregister(self) uses tasks { @run.stop() }
 
 fn watch(stream: Stream) {
-  var counted = Counts {}, was_usable = true
+  var counted = Counts {}, previous: Report? = none, was_usable = true
   loop {
     polled = poll(stream.endpoint, stream.timeout)
 
@@ -84,7 +84,8 @@ fn watch(stream: Stream) {
     log_change(stream.name, was_usable, polled)
     was_usable = polled is :report(_)
 
-    if polled is :report(latest) {
+    if polled is :report(latest) and not latest.repeats(previous) {
+      previous = latest
       counted.add(latest, stream.thresholds)
       if counted.have_reached(stream.window) { return halt(stream) }
     }

@@ -6,7 +6,17 @@ pub type Fraction = F64 where 0.0 <= it <= 1.0, "must be 0 to 1"
 pub type Milliseconds = F64 where it >= 0.0 and it.is_finite(), "must be finite and not negative"
 
 // Neither reading has a default, since a missing one would then pass for a good one.
-pub data Report is Json { loss_fraction: Fraction, round_trip_ms: Milliseconds }
+pub data Report is Json {
+  loss_fraction: Fraction,
+  round_trip_ms: Milliseconds,
+  sequence: Int? = none,  // differs from one report to the next, if the relay numbers them
+}
 
 // Skips any other fields that the relay sends.
 pub fn Report.parse(body: [u8]) -> Report fails json.Error { json.decode<Report>(body) }
+
+// Whether a poll got the same report again, because the relay hasn't published a new one. A lower
+// number is a new report, since a relay that restarts may count from the start.
+pub fn Report.repeats(self, previous: Report?) -> Bool {
+  @sequence is not none and previous is some(earlier) and earlier.sequence == @sequence
+}

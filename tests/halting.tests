@@ -40,6 +40,18 @@ test "a poll with no usable report neither resets the counts nor adds to them" {
   expect halting_dial(3, [bad, gap, bad, gap, gap, gap, bad, bad]) == 7
 }
 
+fn numbered(sequence: Int) -> Reply {
+  :body("\{\"loss_fraction\": 0.5, \"round_trip_ms\": 900, \"sequence\": {sequence}}")
+}
+
+test "one bad report that's fetched again and again counts once" {
+  expect halting_dial(2, [numbered(7), numbered(7), :unreachable, numbered(7)]) is none
+}
+
+test "numbered reports count whenever the number changes, even downward" {
+  expect halting_dial(3, [7, 7, 8, 8, 8, 0, 1].map(numbered)) == 6
+}
+
 test "the first poll is at once, and the next ones follow the interval and the timeout" {
   Endpoints.script(endpoint("a"), [bad, :silent, bad])
   started = Clock.monotonic()
