@@ -99,7 +99,15 @@ fn halt(stream: Stream) { as_cleanup(() => stream.halt()) }
 
 type Poll = report(Report) | unusable(LogLine)
 
+// A panic in a provider costs one poll. Otherwise it would leave the stream unwatched, and in the
+// first poll it would also end the caller of `register`.
 fn poll(endpoint: Url, timeout: Period) -> Poll {
+  tasks.isolated(() => fetch_report(endpoint, timeout)) catch tasks.StopReport(stop) {
+    :unusable("the poll was stopped: {stop}")
+  }
+}
+
+fn fetch_report(endpoint: Url, timeout: Period) -> Poll {
   match tasks.limit_waits(timeout, () => Endpoints.fetch(endpoint)) {
     :body(body) =>
       :report(Report.parse(body) catch json.Error(e) { return :unusable("malformed report: {e}") })

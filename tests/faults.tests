@@ -1,0 +1,38 @@
+import breaker { Endpoints }
+import sim
+import tasks
+import web { Http }
+import ./helpers { FakePlayer, Player, monitor_for, stream }
+
+with Http = web.FakeHttp {}, Player = FakePlayer {}
+
+test "whichever calls are lost, late or panic, just the degraded streams are halted, once each" {
+  for (name, loss) in [("a", 0.5), ("b", 0.5), ("healthy", 0.0)] {
+    Http.by_url["http://relay.example/{name}"] =
+      web.reply(200, "\{\"loss_fraction\": {loss}, \"round_trip_ms\": 900}")
+  }
+
+  // A simulated cancel ends a stream's task just as `unregister` does, and no code could tell them
+  // apart. lifetimes.tests covers that.
+  simulate(except: [:cancel], () => breaker.monitor(() => {
+    healthy = breaker.register(stream("healthy", 2))
+    for name in ["a", "b"] { _ = breaker.register(stream(name, 2)) }
+    _ = tasks.sleep(5s)
+    healthy.unregister()
+  }))
+
+  // This looks at the calls, since a simulation may panic inside one, and a handler isn't retried.
+  expect Player.halt.calls.map(call => call.args.name).sorted() == ["a", "b"]
+}
+
+data BuggyEndpoints {}
+
+BuggyEndpoints is Endpoints {
+  fn fetch(self, _endpoint: Url) -> Endpoints.fetch { panic("the provider's bug") }
+}
+
+test "polling goes on after a panic, even in the first poll" with Endpoints = BuggyEndpoints {} {
+  sim.allow_panics(3)
+  expect not monitor_for(2.5s, () => { _ = breaker.register(stream("a", 1)) })
+  expect sim.panic_count() == 3 and Player.halted.is_empty()
+}
