@@ -74,13 +74,24 @@ pub fn register(take stream: Stream) -> Registration uses tasks, Log, Endpoints.
 pub fn Registration.unregister(self) uses tasks { @run.stop() }
 
 fn watch(stream: Stream) {
+  // The stream is halted only after a full window of bad reports, and is never polled after one.
+  claim before halt(_) { has_degraded(stream) } except [stream]
+  claim before poll(_, _) { not has_degraded(stream) } except [stream]
+  claim halt called or not has_degraded(stream) except [stream]
+
+  // It's halted at most once. Only its own endpoint is dialed, and not after that.
+  claim halt.calls.size <= 1 except [stream]
+  claim before Endpoints.fetch(dialed) { dialed == stream.endpoint and halt never called } except [
+    stream,
+  ]
+
   var counted = Counts {}, previous: Report? = none, was_usable = true
   loop {
-    polled = poll(stream.endpoint, stream.timeout)
+    invariant counted.describe(reports_so_far(), stream.thresholds)
+    invariant not counted.have_reached(stream.window)
+    invariant identical(previous, reports_so_far().last())
 
-    // A report may arrive just as the stream is unregistered.
-    if tasks.is_canceled() { return }
-
+    polled = poll(stream.endpoint, stream.timeout) else return
     log_change(stream.name, was_usable, polled)
     was_usable = polled is :report(_)
 
@@ -99,12 +110,17 @@ fn halt(stream: Stream) { as_cleanup(() => stream.halt()) }
 
 type Poll = report(Report) | unusable(LogLine)
 
-// A panic in a provider costs one poll. Otherwise it would leave the stream unwatched, and in the
-// first poll it would also end the caller of `register`.
-fn poll(endpoint: Url, timeout: Period) -> Poll {
-  tasks.isolated(() => fetch_report(endpoint, timeout)) catch tasks.StopReport(stop) {
+// Returns none if the stream was unregistered meanwhile, even if a report arrived too.
+fn poll(endpoint: Url, timeout: Period) -> Poll? {
+  // A panic in a provider costs one poll. Otherwise it would leave the stream unwatched, and in the
+  // first poll it would also end the caller of `register`.
+  polled: Poll = tasks.isolated(
+    () => fetch_report(endpoint, timeout)
+  ) catch tasks.StopReport(stop) {
     :unusable("the poll was stopped: {stop}")
   }
+
+  if tasks.is_canceled() { none } else { polled }
 }
 
 fn fetch_report(endpoint: Url, timeout: Period) -> Poll {
@@ -124,4 +140,21 @@ fn log_change(name: Str, was_usable: Bool, polled: Poll) {
     :unusable(reason) => if was_usable { Log.line("breaker: no reports for {name}: {reason}") }
     :report(_) => if not was_usable { Log.line("breaker: reports for {name} have resumed") }
   }
+}
+
+// The reports that these polls brought, leaving out any that has the number of the one before it.
+spec fn distinct_reports(polls: [Poll?]) -> [Report] {
+  latest = polls.last() else return []
+  earlier = distinct_reports(polls[..polls.size - 1])
+  some(:report(found)) = latest else return earlier
+  is_repeat = found.sequence is some(number) and earlier.last()?.sequence == number
+  if is_repeat { earlier } else { earlier + [found] }
+}
+
+spec fn reports_so_far() -> [Report] {
+  distinct_reports(poll.calls.map(call => call.result else none))
+}
+
+spec fn has_degraded(stream: Stream) -> Bool {
+  counts.is_degraded(reports_so_far(), stream.thresholds, stream.window)
 }

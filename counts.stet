@@ -20,10 +20,41 @@ fn Thresholds.round_trip_ms(self) -> F64 { F64(@round_trip.micros()) / 1000.0 }
 
 // Each count goes by its own reading alone.
 pub fn Counts.add(edit self, report: Report, thresholds: Thresholds) {
+  claim @loss == if is_lossy(report, thresholds) { old @loss + 1 } else { 0 }
+  claim @round_trip == if is_slow(report, thresholds) { old @round_trip + 1 } else { 0 }
+
   @loss = if report.loss_fraction > thresholds.loss { @loss + 1 } else { 0 }
   @round_trip = if report.round_trip_ms > thresholds.round_trip_ms() { @round_trip + 1 } else { 0 }
 }
 
 pub fn Counts.have_reached(self, window: Window) -> Bool {
   @loss >= window and @round_trip >= window
+}
+
+// The rest is the spec in its own words, for the claims. It shares no code with the above.
+
+spec fn is_lossy(report: Report, thresholds: Thresholds) -> Bool {
+  report.loss_fraction > thresholds.loss
+}
+
+spec fn is_slow(report: Report, thresholds: Thresholds) -> Bool {
+  report.round_trip_ms > F64(thresholds.round_trip.micros()) / 1000.0
+}
+
+// Whether there's a full window of reports, and each of those was bad in both ways.
+pub spec fn is_degraded(reports: [Report], thresholds: Thresholds, window: Int) -> Bool {
+  reports.size >= window and every i in reports.size - window..reports.size {
+    is_lossy(reports[i], thresholds) and is_slow(reports[i], thresholds)
+  }
+}
+
+// Whether each count reaches back exactly to the last report that was acceptable in its way.
+pub spec fn Counts.describe(self, reports: [Report], thresholds: Thresholds) -> Bool {
+  size = reports.size
+  @loss <= size
+    and @round_trip <= size
+    and every i in size - @loss..size { is_lossy(reports[i], thresholds) }
+    and every i in size - @round_trip..size { is_slow(reports[i], thresholds) }
+    and (@loss == size or not is_lossy(reports[size - @loss - 1], thresholds))
+    and (@round_trip == size or not is_slow(reports[size - @round_trip - 1], thresholds))
 }
