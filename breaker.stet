@@ -66,24 +66,25 @@ pub fn monitor<E>(body: scope fn() fails E) fails E uses tasks {
 // Starts to poll a stream's endpoint in the background. Call it at any time inside `monitor`, even
 // from a halt handler.
 pub fn register(take stream: Stream) -> Registration uses tasks, Log, Endpoints.fetch {
-  Registration { run: runs.start(() => watch(stream)) }
+  run = runs.start(() => {
+    // Until a run has waited, a panic in it would end the caller too.
+    if tasks.sleep(0s) is not :woke { return }
+    if poll_until_degraded(stream) { halt(stream) }
+  })
+
+  Registration { run }
 }
 
 // Stops the polling without halting the stream, as when its broadcast has ended. It does nothing
 // to a stream that's already halted or unregistered.
 pub fn Registration.unregister(self) uses tasks { @run.stop() }
 
-fn watch(stream: Stream) {
-  // The stream is halted only after a full window of bad reports, and is never polled after one.
-  claim before halt(_) { has_degraded(stream) } except [stream]
-  claim before poll(_, _) { not has_degraded(stream) } except [stream]
-  claim halt called or not has_degraded(stream) except [stream]
-
-  // It's halted at most once. Only its own endpoint is dialed, and not after that.
-  claim halt.calls.size <= 1 except [stream]
-  claim before Endpoints.fetch(dialed) { dialed == stream.endpoint and halt never called } except [
-    stream,
-  ]
+// Returns true once the stream has degraded, or false if it's unregistered first.
+fn poll_until_degraded(stream: Stream) -> Bool {
+  // It takes a full window of bad reports, and there's no poll after one.
+  claim result == has_degraded(stream)
+  claim before poll(_, _) { not has_degraded(stream) }
+  claim before Endpoints.fetch(dialed) { dialed == stream.endpoint and not has_degraded(stream) }
 
   var counted = Counts {}, previous: Report? = none, was_usable = true
   loop {
@@ -91,33 +92,38 @@ fn watch(stream: Stream) {
     invariant not counted.have_reached(stream.window)
     invariant identical(previous, reports_so_far().last())
 
-    polled = poll(stream.endpoint, stream.timeout) else return
+    polled = poll(stream.endpoint, stream.timeout) else return false
     log_change(stream.name, was_usable, polled)
     was_usable = polled is :report(_)
 
     if polled is :report(latest) and not latest.repeats(previous) {
       previous = latest
       counted.add(latest, stream.thresholds)
-      if counted.have_reached(stream.window) { return halt(stream) }
+      if counted.have_reached(stream.window) { return true }
     }
 
-    if tasks.sleep(stream.interval) is not :woke { return }
+    if tasks.sleep(stream.interval) is not :woke { return false }
   }
 }
 
-// A handler gets no second try, so one that has begun is given time to finish after a cancel.
-fn halt(stream: Stream) { as_cleanup(() => stream.halt()) }
+// A handler gets no second try. So it has a run of its own, which `unregister` can't interrupt, and
+// it's given time to finish when the monitor stops.
+fn halt(stream: Stream) {
+  _ = runs.start(() => {
+    as_cleanup(() => stream.halt())
+
+    // If the monitor stopped meanwhile, it missed any stream that the handler registered later.
+    if tasks.is_canceled() { runs.stop_all() }
+  })
+}
 
 type Poll = report(Report) | unusable(LogLine)
 
 // Returns none if the stream was unregistered meanwhile, even if a report arrived too.
 fn poll(endpoint: Url, timeout: Period) -> Poll? {
-  // A panic in a provider costs one poll. Otherwise it would leave the stream unwatched, and in the
-  // first poll it would also end the caller of `register`.
-  polled: Poll = tasks.isolated(
-    () => fetch_report(endpoint, timeout)
-  ) catch tasks.StopReport(stop) {
-    :unusable("the poll was stopped: {stop}")
+  // A panic in a provider costs one poll. Otherwise it would leave the stream unwatched.
+  polled: Poll = tasks.isolated(() => fetch_report(endpoint, timeout)) catch tasks.StopReport(e) {
+    :unusable("the poll was stopped: {e}")
   }
 
   if tasks.is_canceled() { none } else { polled }

@@ -91,13 +91,21 @@ test "a stream that's unregistered as its last report arrives isn't halted after
   expect Player.halted.last() == "unregistered"
 }
 
-test "a handler that has begun gets to finish" {
+test "a handler that has begun gets 5 s to finish when the monitor stops" {
   Endpoints.script(endpoint("a"), [bad])
-  is_unregistered = each(false, true)
   _ = monitor_for(2s, () => {
-    registration = breaker.register(Stream { ..stream("a", 1), halt: () => halt_after(4s, "a") })
+    _ = breaker.register(Stream { ..stream("a", 1), halt: () => halt_after(6s, "a") })
+  })
+
+  expect Player.halted == ["a"]
+}
+
+test "unregistering a stream doesn't interrupt its handler" {
+  Endpoints.script(endpoint("a"), [bad])
+  expect monitor_for(2h, () => {
+    registration = breaker.register(Stream { ..stream("a", 1), halt: () => halt_after(1h, "a") })
     _ = tasks.sleep(1s)
-    if is_unregistered { registration.unregister() }
+    registration.unregister()
   })
 
   expect Player.halted == ["a"]
@@ -119,4 +127,34 @@ test "a failure while registering stops the polling, and reaches the caller at o
   })) fails BadSetting {}
 
   expect Clock.monotonic() - started < 1s
+}
+
+fn register_fallback_after(time: Duration) {
+  if tasks.sleep(time) is :woke { _ = breaker.register(stream("fallback", 1)) }
+}
+
+test "a fallback that's registered while the monitor is stopping doesn't keep it running" {
+  Endpoints.script(endpoint("a"), [bad])
+  does_fail = each(false, true)
+  started = Clock.monotonic()
+  tasks.limit_waits(if does_fail { 1h } else { 2s }, () => {
+    breaker.monitor(() => {
+      _ = breaker.register(Stream { ..stream("a", 1), halt: () => register_fallback_after(3s) })
+      _ = tasks.sleep(1s)
+      if does_fail { fail BadSetting {} }
+    })
+  }) catch BadSetting(_) {}
+
+  expect Clock.monotonic() - started < 4s
+}
+
+test "a handler that panics after the very first poll doesn't end the code that registered it" {
+  sim.allow_panics(1)
+  for name in ["panics", "a"] { Endpoints.script(endpoint(name), [bad]) }
+  expect monitor_for(1m, () => {
+    _ = breaker.register(Stream { ..stream("panics", 1), halt: () => panic("the handler's bug") })
+    _ = breaker.register(stream("a", 1))
+  })
+
+  expect Player.halted == ["a"]
 }
