@@ -26,6 +26,7 @@ test "anything else is malformed" {
     `{"loss_fraction": -0.01, "round_trip_ms": 900}`,
     `{"loss_fraction": 0.5, "round_trip_ms": -1}`,
     `{"loss_fraction": 0.5, "round_trip_ms": 1e999}`,
+    `{"loss_fraction": 0.5, "round_trip_ms": 900, "sequence": 1.5}`,
     `{"loss_fraction": 0.5, "round_trip_ms": 90`,
     `{"loss_fraction": 0.5, "round_trip_ms": 900} and more`,
     `{"loss_fraction": 0.0, "loss_fraction": 0.5, "round_trip_ms": 900}`,
