@@ -19,3 +19,17 @@
 4. An endpoint that's down, or that sends nonsense, changes neither count.
 5. A halted stream's handler runs exactly once, and its endpoint isn't dialed again.
 6. Trouble with one stream's endpoint or handler doesn't hold up or halt another stream.
+
+## Other rules
+- Counts don't expire. Bad reports on both sides of an outage are consecutive, however long it was.
+- Redirects aren't followed, and a body over the HTTP client's 16 MB isn't read. Both count as
+  unreachable.
+- A report that gives a field twice, or whose `sequence` isn't a whole number or null, is malformed.
+- A `sequence` that goes down is a new report, since the relay may have restarted.
+- Each registration has its own counts and handler. If two share an endpoint, halting one doesn't
+  stop the other from dialing it. Registering a halted stream again starts it from zero.
+- A handler doesn't begin once its stream is unregistered. One that has begun isn't interrupted by
+  that, and has 5 s to finish if the monitor is canceled or fails.
+- A panic in a handler ends only that handler, which isn't run again. A panic in a poll counts as an
+  unreachable endpoint, and the polling goes on.
+- The log names a stream by its `name` and not its endpoint, which may hold a stream key.

@@ -1,3 +1,92 @@
 # breaker
 
-A circuit breaker for media streams, as a Stet package. SPEC.md says what it has to do.
+A circuit breaker for media streams, as a Stet package. It polls each stream's report endpoint, and
+calls the stream's halt handler once loss and round-trip time have both been excessive for a full
+window of reports in a row. One bad moment doesn't stop a stream.
+
+```stet
+import live/breaker
+
+fn main() {
+  breaker.monitor(() => {
+    _ = breaker.register(breaker.Stream {
+      name: "news",
+      endpoint: "http://127.0.0.1:8750/streams/degraded/report",
+      thresholds: breaker.Thresholds { loss: 0.05, round_trip: 300ms },
+      window: 3,
+      halt: () => Console.print("switching news to its backup"),
+    })
+  })
+}
+```
+
+Add the package with `stet add PATH/TO/THIS/FOLDER live/breaker`, and **write `trusted` at the end
+of its line in your package.stet**, since only a trusted package may dial a host. Your program's
+limits still hold it, so list your relays there, as in `may connect to 127.0.0.1:8750`.
+
+| Call | What it does |
+|-|-|
+| `monitor(body)` | Runs `body`, and returns once that has returned and every stream is halted or unregistered. A cancel, or a failure in `body`, stops all polling. |
+| `register(stream)` | Starts polling at once, in the background. Call it at any time inside `monitor`, even from a handler. |
+| `registration.unregister()` | Stops polling a stream without halting it. `register` returns the registration. |
+
+A `Stream` also has an `interval` between polls (1 s) and a `timeout` for each (5 s). Its handler may
+wait and do I/O. It's called once and never retried, so it has to deal with its own failures.
+
+## Reports
+An endpoint answers a GET with a 2xx and JSON like this. Other fields are ignored.
+
+```json
+{"loss_fraction": 0.12, "round_trip_ms": 340.5, "sequence": 8812}
+```
+
+- `loss_fraction` is 0 to 1, and `round_trip_ms` is 0 or more. A reading is excessive if it's above
+  its threshold. Each adds one to its own count if it's excessive, and resets just that count if not.
+- `sequence` is optional. A report with the same number as the one before it isn't counted again.
+  **If your relay leaves it out, don't poll more often than the relay publishes,** or one bad report
+  will be counted several times.
+- A malformed report, any other status, or no answer changes neither count. The log says when a
+  stream's reports stop, and when they resume.
+
+For credentials, another protocol or another format, provide the port `breaker.Endpoints` yourself,
+in a `with` around `monitor`, and have its `fetch` return that JSON.
+
+## Testing your program
+In a .tests file, `with breaker` replaces the network with endpoints that you script. Each dial uses
+one reply, which is `:report(loss, round_trip)`, `:body(text)`, `:unreachable` or `:silent`. After its
+script, an endpoint is unreachable. This tests the program above.
+
+```stet
+import live/breaker { Endpoints, Reply }
+import tasks
+
+test "three bad reports halt the news, even with a gap" with breaker {
+  news: Url = "http://127.0.0.1:8750/streams/degraded/report"
+  bad: Reply = :report(0.2, 800ms)
+  Endpoints.script(news, [bad, bad, :unreachable, bad])
+  tasks.limit_waits(1m, main)
+  expect Endpoints.dial_count(news) == 4
+  expect Console.print.calls.size == 1
+}
+```
+
+## The demo
+src/demo/main.stet watches streams on a relay, and asks the relay to stop those that degrade. Here
+it halts `degraded` and `flaky` within five seconds, and watches the others until you press Ctrl-C.
+
+    stet build src/demo/main.stet -o tmp/demo
+    python3 src/demo/relay.py 8750 &
+    RELAY_URL=http://127.0.0.1:8750 tmp/demo healthy hiccup degraded flaky
+
+## What's proved, and what's tested
+These are proved, for any thresholds, window and run of polls:
+- The decision to halt a stream is made exactly when its latest full window of reports were all
+  excessive in both ways. Polls that brought no report, and repeats of a numbered one, play no part.
+- Each count moves by its own reading alone.
+- A stream's polling dials only that stream's endpoint, and never again after that decision.
+
+The rest is only tested: turning a response into a report or rejecting it, calling the handler once
+after the decision, the timing of polls, stopping, the log, and that one stream's trouble leaves the
+others alone. The tests include a plain model on generated scripts, simulated lost calls and panics,
+and 400 streams over real connections. The ranges of a stream's settings are checked at run time
+wherever the compiler can't prove them, and one that's out of range panics.
