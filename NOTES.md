@@ -30,6 +30,7 @@
   stop the other from dialing it. Registering a halted stream again starts it from zero.
 - A handler doesn't begin once its stream is unregistered. One that has begun isn't interrupted by
   that, and has 5 s to finish if the monitor is canceled or fails.
+- A stream that a handler registers while the monitor is stopping is polled until that handler ends.
 - A panic in a handler ends only that handler, which isn't run again. A panic in a poll counts as an
   unreachable endpoint, and the polling goes on.
 - The log names a stream by its `name` and not its endpoint, which may hold a stream key.

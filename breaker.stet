@@ -110,9 +110,11 @@ fn poll_until_degraded(stream: Stream) -> Bool {
 // it's given time to finish when the monitor stops.
 fn halt(stream: Stream) {
   _ = runs.start(() => {
-    as_cleanup(() => stream.halt())
+    handler = runs.start(() => as_cleanup(() => stream.halt()))
+    tasks.uncanceled(forever, () => handler.wait()) catch runs.Stopped(_) {}
 
     // If the monitor stopped meanwhile, it missed any stream that the handler registered later.
+    // This isn't in the handler's own run, where a panic would skip it.
     if tasks.is_canceled() { runs.stop_all() }
   })
 }

@@ -129,23 +129,48 @@ test "a failure while registering stops the polling, and reaches the caller at o
   expect Clock.monotonic() - started < 1s
 }
 
-fn register_fallback_after(time: Duration) {
-  if tasks.sleep(time) is :woke { _ = breaker.register(stream("fallback", 1)) }
+fn register_fallback_after(time: Duration, then_panics: Bool) {
+  _ = tasks.uncanceled(1m, () => tasks.sleep(time))
+  _ = breaker.register(stream("fallback", 1))
+  if then_panics { panic("the handler's bug") }
 }
 
+// The handler registers it just as the monitor stops, within its 5 s, or after those.
 test "a fallback that's registered while the monitor is stopping doesn't keep it running" {
+  (does_fail, delay, then_panics) = (each(false, true), each(2s, 3s, 20s), each(false, true))
+  if then_panics { sim.allow_panics(1) }
+  sim.set_max_delay(0ms)
   Endpoints.script(endpoint("a"), [bad])
-  does_fail = each(false, true)
+  Endpoints.script(endpoint("fallback"), List.filled(60, good) + [bad])
   started = Clock.monotonic()
-  tasks.limit_waits(if does_fail { 1h } else { 2s }, () => {
+  simulate(only: [], () => tasks.limit_waits(if does_fail { 1h } else { 2s }, () => {
     breaker.monitor(() => {
-      _ = breaker.register(Stream { ..stream("a", 1), halt: () => register_fallback_after(3s) })
-      _ = tasks.sleep(1s)
-      if does_fail { fail BadSetting {} }
-    })
-  }) catch BadSetting(_) {}
+      _ = breaker.register(Stream {
+        ..stream("a", 1),
+        halt: () => register_fallback_after(delay, then_panics),
+      })
 
-  expect Clock.monotonic() - started < 4s
+      _ = tasks.sleep(if does_fail { 2s } else { 1s })
+      if does_fail { fail BadSetting {} }
+    }) catch BadSetting(_) {}
+  }))
+
+  expect Clock.monotonic() - started == delay
+}
+
+test "a handler that ends while the monitor is running stops no other stream" {
+  then_panics = each(false, true)
+  if then_panics { sim.allow_panics(1) }
+  Endpoints.script(endpoint("a"), [bad])
+  Endpoints.script(endpoint("fallback"), [good, good, bad])
+  expect monitor_for(1m, () => {
+    _ = breaker.register(Stream {
+      ..stream("a", 1),
+      halt: () => register_fallback_after(3s, then_panics),
+    })
+  })
+
+  expect Player.halted == ["fallback"]
 }
 
 test "a handler that panics after the very first poll doesn't end the code that registered it" {
