@@ -69,7 +69,7 @@ pub fn register(take stream: Stream) -> Registration uses tasks, Log, Endpoints.
   run = runs.start(() => {
     // Until a run has waited, a panic in it would end the caller too.
     if tasks.sleep(0s) is not :woke { return }
-    if poll_until_degraded(stream) { halt(stream) }
+    watch(stream, start_handler)
   })
 
   Registration { run }
@@ -78,6 +78,22 @@ pub fn register(take stream: Stream) -> Registration uses tasks, Log, Endpoints.
 // Stops the polling without halting the stream, as when its broadcast has ended. It does nothing
 // to a stream that's already halted or unregistered.
 pub fn Registration.unregister(self) uses tasks { @run.stop() }
+
+// The prover can't count calls in a function that starts a run, so that step is handed in. The
+// exceptions are for a stream that a handler registers, which has a `watch` of its own.
+fn watch(stream: Stream, start: later fn(Stream)) {
+  // A stream is halted if it has degraded, only then, and just once.
+  claim halt called or not has_degraded(stream) except [watch]
+  claim before halt(_, _) { has_degraded(stream) and halt never called } except [watch]
+
+  // Its endpoint isn't dialed afterward. A handler may dial what it likes.
+  claim before Endpoints.fetch(_) { halt never called } except [watch, start]
+
+  if poll_until_degraded(stream) { halt(stream, start) }
+}
+
+// This and `call_handler` are functions so that claims can name them.
+fn halt(stream: Stream, start: later fn(Stream)) { start(stream) }
 
 // Returns true once the stream has degraded, or false if it's unregistered first.
 fn poll_until_degraded(stream: Stream) -> Bool {
@@ -108,9 +124,14 @@ fn poll_until_degraded(stream: Stream) -> Bool {
 
 // A handler gets no second try. So it has a run of its own, which `unregister` can't interrupt, and
 // it's given time to finish when the monitor stops.
-fn halt(stream: Stream) {
+fn start_handler(stream: Stream) {
   _ = runs.start(() => {
-    handler = runs.start(() => as_cleanup(() => stream.halt()))
+    handler = runs.start(() => {
+      claim call_handler.calls.size == 1 except [start_handler]
+
+      as_cleanup(() => call_handler(stream))
+    })
+
     tasks.uncanceled(forever, () => handler.wait()) catch runs.Stopped(_) {}
 
     // If the monitor stopped meanwhile, it missed any stream that the handler registered later.
@@ -118,6 +139,8 @@ fn halt(stream: Stream) {
     if tasks.is_canceled() { runs.stop_all() }
   })
 }
+
+fn call_handler(stream: Stream) { stream.halt() }
 
 type Poll = report(Report) | unusable(LogLine)
 
