@@ -102,6 +102,12 @@ fn poll_until_degraded(stream: Stream) -> Bool {
   claim before poll(_, _) { not has_degraded(stream) }
   claim before Endpoints.fetch(dialed) { dialed == stream.endpoint and not has_degraded(stream) }
 
+  // Every dial is a poll's, so no answer is left out of that.
+  claim never uses Endpoints.fetch except [poll]
+
+  // However long an endpoint is down or sends nonsense, that alone never halts its stream.
+  claim if result { has_sent_bad_report(stream.thresholds) }
+
   var counted = Counts {}, previous: Report? = none, was_usable = true
   loop {
     invariant counted.describe(reports_so_far(), stream.thresholds)
@@ -142,19 +148,27 @@ fn start_handler(stream: Stream) {
 
 fn call_handler(stream: Stream) { stream.halt() }
 
-type Poll = report(Report) | unusable(LogLine)
+type Poll = report(Report) | unusable(LogLine) | stopped(LogLine)
 
 // Returns none if the stream was unregistered meanwhile, even if a report arrived too.
 fn poll(endpoint: Url, timeout: Period) -> Poll? {
+  // A poll is one dial. Unless it's cut off, it brings a report just if the answer was one.
+  claim Endpoints.fetch.calls.size <= 1
+  claim if result is some(polled) and polled is not :stopped(_) {
+    any Endpoints.fetch(_) returned answer { polled.is_true_to(answer) }
+  }
+
   // A panic in a provider costs one poll. Otherwise it would leave the stream unwatched.
   polled: Poll = tasks.isolated(() => fetch_report(endpoint, timeout)) catch tasks.StopReport(e) {
-    :unusable("the poll was stopped: {e}")
+    :stopped("the poll was stopped: {e}")
   }
 
   if tasks.is_canceled() { none } else { polled }
 }
 
 fn fetch_report(endpoint: Url, timeout: Period) -> Poll {
+  claim last Endpoints.fetch returned answer and result.is_true_to(answer)
+
   match tasks.limit_waits(timeout, () => Endpoints.fetch(endpoint)) {
     :body(body) =>
       :report(Report.parse(body) catch json.Error(e) { return :unusable("malformed report: {e}") })
@@ -168,8 +182,29 @@ fn fetch_report(endpoint: Url, timeout: Period) -> Poll {
 // logged, since an endpoint may be down for hours.
 fn log_change(name: Str, was_usable: Bool, polled: Poll) {
   match polled {
-    :unusable(reason) => if was_usable { Log.line("breaker: no reports for {name}: {reason}") }
+    :unusable(reason) | :stopped(reason) => if was_usable {
+      Log.line("breaker: no reports for {name}: {reason}")
+    }
     :report(_) => if not was_usable { Log.line("breaker: reports for {name} have resumed") }
+  }
+}
+
+// An answer is a report only if it has a body, and that is well formed.
+spec fn report_in(answer: Endpoints.fetch) -> Report? {
+  if answer is :body(body) and Report.parse(body) returns found { found } else { none }
+}
+
+spec fn Poll.is_true_to(self, answer: Endpoints.fetch) -> Bool {
+  if report_in(answer) is some(sent) {
+    identical(self, :report(sent))
+  } else {
+    self is :unusable(_)
+  }
+}
+
+spec fn has_sent_bad_report(thresholds: Thresholds) -> Bool {
+  any Endpoints.fetch(_) returned answer {
+    report_in(answer) is some(sent) and counts.is_degraded([sent], thresholds, 1)
   }
 }
 

@@ -1,4 +1,5 @@
 import breaker { Endpoints, Reply, Stream, Window }
+import sim
 import ./helpers {
   FakePlayer, Player, bad, endpoint, garbled, good, lossy, monitor_for, slow, stream,
 }
@@ -38,6 +39,38 @@ test "the count that's ahead waits for the other" {
 test "a poll with no usable report neither resets the counts nor adds to them" {
   gap = each(garbled, Reply.unreachable, Reply.silent, Reply.body(`{"loss_fraction": 0}`))
   expect halting_dial(3, [bad, gap, bad, gap, gap, gap, bad, bad]) == 7
+}
+
+test "bad reports on both sides of a day's outage are consecutive" {
+  outage = List.filled(24 * 60, each(garbled, Reply.unreachable))
+  Endpoints.script(endpoint("a"), [bad].list() + outage + [bad])
+  expect monitor_for(48h, () => {
+    _ = breaker.register(Stream { ..stream("a", 2), interval: 1m })
+  })
+
+  expect Player.halted == ["a"]
+  expect Endpoints.dial_count(endpoint("a")) == outage.size + 2
+}
+
+// Wraps the scripted endpoints, as an importer's provider might, and panics if one is unreachable.
+data Brittle {}
+
+Brittle is Endpoints {
+  fn fetch(self, url: Url) -> Endpoints.fetch {
+    :body(body) = Endpoints.fetch(url) else panic("the provider's bug")
+    :body(body)
+  }
+}
+
+test "a poll that panics neither resets the counts nor adds to them" {
+  sim.allow_panics(2)
+  Endpoints.script(endpoint("a"), [bad, :unreachable, :unreachable, bad, bad])
+  with Endpoints = Brittle {} {
+    expect monitor_for(1m, () => { _ = breaker.register(stream("a", 2)) })
+  }
+
+  expect Player.halted == ["a"]
+  expect Endpoints.dial_count(endpoint("a")) == 4
 }
 
 fn numbered(sequence: Int) -> Reply {
