@@ -68,8 +68,7 @@ pub fn monitor<E>(body: scope fn() fails E) fails E uses tasks {
 pub fn register(take stream: Stream) -> Registration uses tasks, Log, Endpoints.fetch {
   run = runs.start(() => {
     // Until a run has waited, a panic in it would end the caller too.
-    if tasks.sleep(0s) is not :woke { return }
-    watch(stream, start_handler)
+    if pause(0s) { watch(stream, start_handler) }
   })
 
   Registration { run }
@@ -82,8 +81,8 @@ pub fn Registration.unregister(self) uses tasks { @run.stop() }
 // The prover can't count calls in a function that starts a run, so that step is handed in. The
 // exceptions are for a stream that a handler registers, which has a `watch` of its own.
 fn watch(stream: Stream, start: later fn(Stream)) {
-  // A stream is halted if it has degraded, only then, and just once.
-  claim halt called or not has_degraded(stream) except [watch]
+  // A stream is watched until it has degraded. It's halted then, only then, and just once.
+  claim halt called or (was_canceled() and not has_degraded(stream)) except [watch]
   claim before halt(_, _) { has_degraded(stream) and halt never called } except [watch]
 
   // Its endpoint isn't dialed afterward. A handler may dial what it likes.
@@ -108,6 +107,11 @@ fn poll_until_degraded(stream: Stream) -> Bool {
   // However long an endpoint is down or sends nonsense, that alone never halts its stream.
   claim if result { has_sent_bad_report(stream.thresholds) }
 
+  // The stream's own timing applies, and only a cancel makes it give up.
+  claim before poll(_, timeout) { timeout == stream.timeout }
+  claim before pause(time) { time == stream.interval }
+  claim result or was_canceled()
+
   var counted = Counts {}, previous: Report? = none, was_usable = true
   loop {
     invariant counted.describe(reports_so_far(), stream.thresholds)
@@ -124,9 +128,12 @@ fn poll_until_degraded(stream: Stream) -> Bool {
       if counted.have_reached(stream.window) { return true }
     }
 
-    if tasks.sleep(stream.interval) is not :woke { return false }
+    if not pause(stream.interval) { return false }
   }
 }
+
+// Returns false if the run is canceled.
+fn pause(time: Duration) -> Bool { tasks.sleep(time) is :woke }
 
 // A handler gets no second try. So it has a run of its own, which `unregister` can't interrupt, and
 // it's given time to finish when the monitor stops.
@@ -224,3 +231,5 @@ spec fn reports_so_far() -> [Report] {
 spec fn has_degraded(stream: Stream) -> Bool {
   counts.is_degraded(reports_so_far(), stream.thresholds, stream.window)
 }
+
+spec fn was_canceled() -> Bool { poll returned none or pause returned false }
