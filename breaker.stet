@@ -6,7 +6,7 @@ pub module
 import json
 import runs
 import tasks
-import web
+import web { Http }
 import ./counts { Counts }
 import ./report { Report }
 
@@ -29,6 +29,14 @@ pub data OverHttp {}
 
 pub OverHttp is Endpoints {
   fn fetch(self, endpoint: Url) -> Endpoints.fetch uses tasks, Clock, Http.send {
+    // It makes at most one request, and passes on the body of a 2xx and of nothing else.
+    claim before Http.send(url, _, request) {
+      url == endpoint and is_plain_get(request) and Http.send never called
+    }
+
+    claim every Http.send(_, _, _) returned sent { is_answer_to(result, sent) }
+    claim if result is :body(_) { Http.send called }
+
     // The stream's own timeout applies, which may be longer than the client's default.
     match web.send(endpoint, web.Request { timeout: forever }) {
       :response(response) if response.ok() => :body(response.body)
@@ -193,6 +201,24 @@ fn log_change(name: Str, was_usable: Bool, polled: Poll) {
       Log.line("breaker: no reports for {name}: {reason}")
     }
     :report(_) => if not was_usable { Log.line("breaker: reports for {name} have resumed") }
+  }
+}
+
+// Whether it follows no redirect, sets no time limit of its own, and reads a whole body up to 16
+// MB.
+spec fn is_plain_get(request: web.Request) -> Bool {
+  request.method == "GET"
+    and request.max_redirects == 0
+    and request.timeout == forever
+    and request.max_body == 16 << 20
+    and not (request.truncate_body or request.status_only)
+}
+
+spec fn is_answer_to(answer: Endpoints.fetch, sent: Http.send) -> Bool {
+  if sent is :ok(:response(response)) and 200 <= response.status <= 299 {
+    answer is :body(body) and body == response.body
+  } else {
+    answer is not :body(_)
   }
 }
 

@@ -30,3 +30,18 @@ test "a call that doesn't end in a 2xx changes neither count, whatever its body"
   expect monitor_for(1m, () => { _ = breaker.register(stream("a", 2)) })
   expect Http.sent.size == 3
 }
+
+// A 204 has no body.
+test "any 2xx can bring a report" {
+  Http.replies = [web.reply(each(200, 201, 202, 203, 206, 299), bad_report)]
+  expect monitor_for(1s, () => { _ = breaker.register(stream("a", 1)) })
+  expect Player.halted == ["a"]
+}
+
+test "a report with other fields is read up to 16 MB, and no further" {
+  size = each(1000, 16 << 20, (16 << 20) + 1)
+  start = `{"loss_fraction": 0.5, "round_trip_ms": 900, "padding": "`
+  Http.replies = [web.reply(200, start + "x".repeat(size - start.size - 2) + `"}`)]
+  _ = monitor_for(1s, () => { _ = breaker.register(stream("a", 1)) })
+  expect Player.halted.size == if size <= 16 << 20 { 1 } else { 0 }
+}
