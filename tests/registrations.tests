@@ -1,0 +1,74 @@
+// Each registration stands alone, even if another has the same endpoint or the same stream.
+
+import breaker { Endpoints, Reply, Stream }
+import tasks
+import ./helpers { FakePlayer, Player, bad, endpoint, good, monitor_for, stream }
+
+with breaker
+with Player = FakePlayer {}
+
+fn on_shared_endpoint(name: Str, window: breaker.Window) -> Stream {
+  Stream { ..stream(name, window), endpoint: endpoint("shared") }
+}
+
+test "two streams that poll one endpoint at the same moments each fill their own window" {
+  Endpoints.script(endpoint("shared"), List.filled(20, bad))
+  simulate(only: [], () => breaker.monitor(() => {
+    _ = breaker.register(on_shared_endpoint("a", 2))
+    _ = breaker.register(on_shared_endpoint("b", 5))
+  }))
+
+  expect Player.halted.sorted() == ["a", "b"]
+  expect Endpoints.dial_count(endpoint("shared")) == 7
+}
+
+test "one stream's report doesn't move the counts of another on the same endpoint" {
+  Endpoints.script(endpoint("shared"), [bad, good, bad, good, bad, good, good])
+  expect not monitor_for(4s, () => {
+    _ = breaker.register(on_shared_endpoint("a", 3))
+    _ = tasks.sleep(500ms)  // So they take turns.
+    _ = breaker.register(on_shared_endpoint("b", 2))
+  })
+
+  expect Player.halted == ["a"]
+  expect Endpoints.dial_count(endpoint("shared")) == 7
+}
+
+test "unregistering one of two identical streams leaves the other" {
+  Endpoints.script(endpoint("a"), List.filled(20, bad))
+  expect monitor_for(1m, () => {
+    registrations = List.filled_by(2, _ => breaker.register(stream("a", 3)))
+    _ = tasks.sleep(500ms)
+    registrations[each(0, 1)].unregister()
+  })
+
+  expect Player.halted == ["a"]
+  expect Endpoints.dial_count(endpoint("a")) == 4
+}
+
+test "a halted stream that's registered again starts from zero, and can be halted again" {
+  Endpoints.script(endpoint("a"), List.filled(20, bad))
+  expect monitor_for(1m, () => {
+    first = breaker.register(stream("a", 3))
+    _ = tasks.sleep(10s)
+    _ = breaker.register(stream("a", 3))
+    first.unregister()  // That one is over, so this does nothing.
+    _ = tasks.sleep(1.5s)
+    expect Player.halted == ["a"]
+  })
+
+  expect Player.halted == ["a", "a"]
+  expect Endpoints.dial_count(endpoint("a")) == 6
+}
+
+test "a numbered report that one registration has counted is new to another" {
+  numbered: Reply = :body(`{"loss_fraction": 0.5, "round_trip_ms": 900, "sequence": 7}`)
+  Endpoints.script(endpoint("a"), [numbered, numbered])
+  expect monitor_for(1m, () => {
+    _ = breaker.register(stream("a", 1))
+    _ = tasks.sleep(each(0s, 10s))
+    _ = breaker.register(stream("a", 1))
+  })
+
+  expect Player.halted == ["a", "a"]
+}
