@@ -30,13 +30,18 @@ fn with_relay(respond: fn(Str) -> List<Step>, program: concurrent fn()) -> List<
 fn send_and_close(text: Str) -> List<Step> { [send(0, text), Step { action: :close }] }
 
 fn redirect(status: Int, to: Str) -> List<Step> {
-  send_and_close("HTTP/1.1 {status} Moved\r\nlocation: {to}\r\ncontent-length: 0\r\n\r\n")
+  [send(0, "HTTP/1.1 {status} Moved\r\nlocation: {to}\r\ncontent-length: 0\r\n\r\n")]
 }
 
-test "a redirect isn't followed, so another stream's reports can't halt this one" {
+// The client never follows one that leaves the endpoint's path, so this one stays below it.
+test "a redirect isn't followed" {
   status = each(301, 302, 303, 307, 308)
   paths = with_relay(
-    path => if path == "/a" { redirect(status, "/b") } else { response_steps(0, 200, bad_report) },
+    path => if path == "/a" {
+      redirect(status, "/a/b")
+    } else {
+      response_steps(0, 200, bad_report)
+    },
     () => {
       _ = monitor_for(2.5s, () => { _ = breaker.register(stream("a", 1)) })
     },
