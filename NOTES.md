@@ -24,7 +24,8 @@
 - Counts don't expire. Bad reports on both sides of an outage are consecutive, however long it was.
 - Redirects aren't followed, and a body over the HTTP client's 16 MB isn't read. Both count as
   unreachable.
-- A report that gives a field twice, or whose `sequence` isn't a whole number or null, is malformed.
+- A report that gives one of its three fields twice is malformed. So is one whose `sequence` isn't
+  null or a whole number that fits in a signed 64-bit integer.
 - A `sequence` that goes down is a new report, since the relay may have restarted.
 - Each registration has its own counts and handler. If two share an endpoint, halting one doesn't
   stop the other from dialing it. Registering a halted stream again starts it from zero.

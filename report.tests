@@ -10,6 +10,10 @@ test "whole numbers, exponents and other fields are accepted" {
     == Report { loss_fraction: 0.05, round_trip_ms: 1e30 }
 }
 
+test "a field that's ignored may come twice" {
+  expect Report.parse(`{"loss_fraction": 0, "round_trip_ms": 0, "hop": 1, "hop": 2}`) succeeds
+}
+
 test "anything else is malformed" {
   body = each(
     "",
@@ -27,6 +31,10 @@ test "anything else is malformed" {
     `{"loss_fraction": 0.5, "round_trip_ms": -1}`,
     `{"loss_fraction": 0.5, "round_trip_ms": 1e999}`,
     `{"loss_fraction": 0.5, "round_trip_ms": 900, "sequence": 1.5}`,
+    `{"loss_fraction": 0.5, "round_trip_ms": 900, "sequence": "7"}`,
+    `{"loss_fraction": 0.5, "round_trip_ms": 900, "sequence": 9223372036854775808}`,
+    `{"loss_fraction": "NaN", "round_trip_ms": 900}`,
+    `{"loss_fraction": 0.5, "round_trip_ms": "Infinity"}`,
     `{"loss_fraction": 0.5, "round_trip_ms": 90`,
     `{"loss_fraction": 0.5, "round_trip_ms": 900} and more`,
     `{"loss_fraction": 0.0, "loss_fraction": 0.5, "round_trip_ms": 900}`,

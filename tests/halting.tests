@@ -19,6 +19,11 @@ test "a full window of bad reports halts the stream once, and ends the dialing" 
   expect halting_dial(3, [bad, bad, bad, bad, bad, bad, bad]) == 3
 }
 
+test "a second script for an endpoint goes on from the first" {
+  Endpoints.script(endpoint("a"), [good, bad])
+  expect halting_dial(2, [bad]) == 3
+}
+
 test "a window of one halts at the first bad report" {
   expect halting_dial(1, [good, lossy, slow, bad, bad]) == 4
 }

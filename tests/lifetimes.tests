@@ -91,13 +91,37 @@ test "a stream that's unregistered as its last report arrives isn't halted after
   expect Player.halted.last() == "unregistered"
 }
 
+// Takes a second to fetch a report, and returns it even if it's canceled meanwhile.
+data Stubborn {}
+
+Stubborn is Endpoints {
+  fn fetch(self, _endpoint: Url) -> Endpoints.fetch {
+    _ = as_cleanup(() => tasks.sleep(1s))
+    :body(copy `{"loss_fraction": 0.5, "round_trip_ms": 900}`.bytes)
+  }
+}
+
+test "a report that arrives after its stream is unregistered halts nothing" {
+  is_unregistered = each(false, true)
+  with Endpoints = Stubborn {} {
+    expect monitor_for(1m, () => {
+      registration = breaker.register(stream("a", 1))
+      _ = tasks.sleep(500ms)
+      if is_unregistered { registration.unregister() }
+    })
+  }
+
+  expect Player.halted.size == if is_unregistered { 0 } else { 1 }
+}
+
 test "a handler that has begun gets 5 s to finish when the monitor stops" {
+  (time, finishes) = each((6s, true), (6.9s, true), (7.1s, false))
   Endpoints.script(endpoint("a"), [bad])
   _ = monitor_for(2s, () => {
-    _ = breaker.register(Stream { ..stream("a", 1), halt: () => halt_after(6s, "a") })
+    _ = breaker.register(Stream { ..stream("a", 1), halt: () => halt_after(time, "a") })
   })
 
-  expect Player.halted == ["a"]
+  expect Player.halted.size == if finishes { 1 } else { 0 }
 }
 
 test "unregistering a stream doesn't interrupt its handler" {

@@ -1,4 +1,5 @@
 import breaker { Endpoints }
+import sim
 import system { FakeLog }
 import ./helpers { FakePlayer, Player, bad, endpoint, good, monitor_for, stream }
 
@@ -26,4 +27,22 @@ test "a poll that's canceled isn't blamed on the endpoint" {
   Endpoints.script(endpoint("a"), [:silent])
   _ = monitor_for(1s, () => { _ = breaker.register(stream("a", 1)) })
   expect Log.lines.is_empty()
+}
+
+test "a call that breaks is logged without its endpoint" {
+  Endpoints.fetch.answer_next(:malformed)
+  _ = monitor_for(1m, () => { _ = breaker.register(stream("a", 1)) })
+  expect Log.lines == ["breaker: no reports for a: the call broke"]
+}
+
+data Buggy {}
+
+Buggy is Endpoints {
+  fn fetch(self, _endpoint: Url) -> Endpoints.fetch { panic("the provider's bug") }
+}
+
+test "a poll that panics is logged without its endpoint" with Endpoints = Buggy {} {
+  sim.allow_panics(2)
+  _ = monitor_for(1.5s, () => { _ = breaker.register(stream("a", 1)) })
+  expect Log.lines == [`breaker: no reports for a: the poll was stopped: "the work panicked"`]
 }
