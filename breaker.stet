@@ -36,6 +36,7 @@ pub OverHttp is Endpoints {
 
     claim every Http.send(_, _, _) returned sent { is_answer_to(result, sent) }
     claim if result is :body(_) { Http.send called }
+    claim web.send called  // That sends nothing if the time has already run out.
 
     // The stream's own timeout applies, which may be longer than the client's default.
     match web.send(endpoint, web.Request { timeout: forever }) {
