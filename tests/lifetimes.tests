@@ -182,6 +182,25 @@ test "a fallback that's registered while the monitor is stopping doesn't keep it
   expect Clock.monotonic() - started == delay
 }
 
+// Halts one source, registers the other, and then takes a while to tell someone.
+fn switch_source(halted: Str, next: Str) {
+  Player.halt(halted)
+  _ = tasks.sleep(2s)
+  _ = breaker.register(Stream { ..stream(next, 3), halt: () => switch_source(next, halted) })
+  _ = tasks.sleep(3s)
+}
+
+test "two degraded sources that fall back on each other don't keep a canceled monitor running" {
+  for name in ["a", "b"] { Endpoints.script(endpoint(name), List.filled(30, bad)) }
+  started = Clock.monotonic()
+  _ = monitor_for(3s, () => {
+    _ = breaker.register(Stream { ..stream("a", 3), halt: () => switch_source("a", "b") })
+  })
+
+  expect Clock.monotonic() - started == 7s
+  expect Player.halted == ["a"]
+}
+
 test "a handler that ends while the monitor is running stops no other stream" {
   then_panics = each(false, true)
   if then_panics { sim.allow_panics(1) }
