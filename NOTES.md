@@ -19,6 +19,7 @@
 4. An endpoint that's down, or that sends nonsense, changes neither count.
 5. A halted stream's handler runs exactly once, and its endpoint isn't dialed again.
 6. Trouble with one stream's endpoint or handler doesn't hold up or halt another stream.
+7. Once the monitor has stopped, nothing is dialed and no handler begins.
 
 ## Other rules
 - Counts don't expire. Bad reports on both sides of an outage are consecutive, however long it was.
@@ -31,7 +32,7 @@
   stop the other from dialing it. Registering a halted stream again starts it from zero.
 - A handler doesn't begin once its stream is unregistered. One that has begun isn't interrupted by
   that, and has 5 s to finish if the monitor is canceled or fails.
-- A stream that a handler registers while the monitor is stopping is polled until that handler ends.
+- A stream that a handler registers after the monitor has stopped is never polled.
 - A panic in a handler ends only that handler, which isn't run again. A panic in a poll counts as an
   unreachable endpoint, and the polling goes on.
 - The log names a stream by its `name` and not its endpoint, which may hold a stream key.

@@ -73,15 +73,29 @@ pub fn monitor<E>(body: scope fn() fails E) fails E uses tasks {
 }
 
 // Starts to poll a stream's endpoint in the background. Call it at any time inside `monitor`, even
-// from a halt handler.
+// from a halt handler. Once the monitor has stopped, the stream is never polled.
 pub fn register(take stream: Stream) -> Registration uses tasks, Log, Endpoints.fetch {
   run = runs.start(() => {
-    // Until a run has waited, a panic in it would end the caller too.
-    if pause(0s) { watch(stream, start_handler) }
+    if wait_to_begin() { watch(stream, start_handler) }
   })
 
   Registration { run }
 }
+
+// Returns false if the stream has been unregistered already, or the monitor has stopped.
+fn wait_to_begin() -> Bool {
+  // Until a run has waited, a panic in it would end the caller too.
+  if not pause(0s) { return false }
+
+  // This sets off `refuse_new_streams`. It comes after the pause so that streams which were
+  // registered together are stopped together, since each sweep visits every run.
+  runs.note_change()
+  runs.end_turn() catch runs.Stopped(_) { return false }
+  true
+}
+
+// A stop only reaches the runs that there are, and a handler that's finishing may register more.
+fn refuse_new_streams() { runs.after_each_turn(_ => runs.stop_all()) }
 
 // Stops the polling without halting the stream, as when its broadcast has ended. It does nothing
 // to a stream that's already halted or unregistered.
@@ -154,11 +168,8 @@ fn start_handler(stream: Stream) {
       as_cleanup(() => call_handler(stream))
     })
 
-    tasks.uncanceled(forever, () => handler.wait()) catch runs.Stopped(_) {}
-
-    // If the monitor stopped meanwhile, it missed any stream that the handler registered later.
-    // This isn't in the handler's own run, where a panic would skip it.
-    if tasks.is_canceled() { runs.stop_all() }
+    // Only the monitor's stop ends this wait early. The handler's own run can't hear of that.
+    handler.wait() catch runs.Stopped(_) { refuse_new_streams() }
   })
 }
 
