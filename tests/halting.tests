@@ -1,4 +1,4 @@
-import breaker { Endpoints, Reply, Stream, Window }
+import breaker { Endpoints, Reply, Stream, Thresholds, Window }
 import sim
 import ./helpers {
   FakePlayer, Player, bad, endpoint, garbled, good, lossy, monitor_for, slow, stream,
@@ -39,6 +39,23 @@ test "loss alone or round-trip time alone never halts it" {
 test "the count that's ahead waits for the other" {
   ahead = each(lossy, slow)
   expect halting_dial(3, [ahead, ahead, ahead, ahead, bad, bad, bad, bad]) == 7
+}
+
+test "each stream is judged by its own thresholds, to the microsecond" {
+  limits: List<(Text, Thresholds)> = [
+    ("strict", Thresholds { loss: 0.009, round_trip: 20_499us }),
+    ("allows_loss", Thresholds { loss: 0.01, round_trip: 20_499us }),
+    ("allows_delay", Thresholds { loss: 0.009, round_trip: 20_500us }),
+    ("allows_any_delay", Thresholds { loss: 0.0, round_trip: forever }),
+  ]
+  _ = monitor_for(1m, () => {
+    for (name, thresholds) in limits {
+      Endpoints.script(endpoint(name), [:report(0.01, 20_500us)])
+      _ = breaker.register(Stream { ..stream(name, 1), thresholds })
+    }
+  })
+
+  expect Player.halted == ["strict"]
 }
 
 test "a poll with no usable report neither resets the counts nor adds to them" {
@@ -88,6 +105,11 @@ test "one bad report that's fetched again and again counts once" {
 
 test "numbered reports count whenever the number changes, even downward" {
   expect halting_dial(3, [7, 7, 8, 8, 8, 0, 1].map(numbered)) == 6
+}
+
+test "a report's number can be any 64-bit integer, and its neighbor is a new report" {
+  number = each(Int.min_value(), -1, 1 << 32, 1 << 53, Int.max_value() - 1)
+  expect halting_dial(2, [number, number, number + 1].map(numbered)) == 3
 }
 
 test "the first poll is at once, and the next ones follow the interval and the timeout" {
