@@ -26,7 +26,7 @@ limits still hold it, so list your relays there, as in `may connect to 127.0.0.1
 
 | Call | What it does |
 |-|-|
-| `monitor(body)` | Runs `body`, and returns once that has returned and every stream is halted or unregistered. A cancel, or a failure in `body`, stops all polling. |
+| `monitor(body)` | Runs `body`, and returns once that has returned and every stream is halted or unregistered. A failure in `body` stops all polling. So does a cancel, once `body` has returned. |
 | `register(stream)` | Starts polling at once, in the background. Call it at any time inside `monitor`, even from a handler. |
 | `registration.unregister()` | Stops polling a stream without halting it. `register` returns the registration. |
 

@@ -62,7 +62,8 @@ pub data Stream {
 pub type Registration { run: runs.Run }
 
 // Runs `body`, which registers the streams. Returns once `body` has returned and every stream has
-// been halted or unregistered. If the caller is canceled or `body` fails, all polling stops.
+// been halted or unregistered. If `body` fails, all polling stops. So it does if the caller is
+// canceled, once `body` has returned.
 pub fn monitor<E>(body: scope fn() fails E) fails E uses tasks {
   runs.scope(() => {
     body() catch e {

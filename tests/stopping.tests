@@ -23,6 +23,18 @@ fn monitor_until(time: Duration, does_fail: Bool, body: scope fn()) {
   })
 }
 
+test "a cancel stops the polling only once the body has returned" {
+  sim.set_max_delay(0ms)
+  tasks.limit_waits(1.5s, () => breaker.monitor(() => {
+    _ = breaker.register(stream("a", 1))
+    _ = tasks.sleep(1h)
+    _ = as_cleanup(() => tasks.sleep(3s))
+  }))
+
+  _ = tasks.sleep(1m)
+  expect Endpoints.dial_count(endpoint("a")) == 5
+}
+
 type Seconds = Int where 0 <= it <= 6
 type SmallWindow = Int where 1 <= it <= 3
 type Action = wait(Seconds) | register(SmallWindow) | register_in_task(SmallWindow) | panics
