@@ -8,7 +8,18 @@
   reading that halts fewer streams.
 - **What if a relay publishes less often than it's polled?** One bad report would then be fetched a
   window's worth of times, and halt the stream. The spec gives no report format, so this one has an
-  optional `sequence` that lets a repeat be skipped. Without it, every answer counts as a new report.
+  optional `sequence` that lets a repeat be skipped. Without it, every answer counts as a new report, so
+  a relay that publishes every 5 s fills a window of 5 with one bad report, at the default interval.
+  Skipping identical answers instead would never halt a stream whose bad readings are steady.
+- **Can an endpoint serve an old report again?** A `sequence` that goes down counts as a new report,
+  since the relay may have restarted. So two replicas that answer 7, 8, 7, 8, 7 fill a window of 5
+  with two bad reports. Skipping lower numbers instead would ignore a restarted relay for a long time.
+- **Should the log say when a relay's `sequence` stops changing?** That stream can't be halted, and
+  nothing says so. It would take a setting for how long is too long.
+- **Is 16 MB the right limit for a report?** Bodies are parsed one at a time, so huge ones do hold up
+  other streams a little, against rule 6. Forty endpoints that each sent 16 MB of nonsense took 660 MB
+  of memory, and made another stream's polls up to 0.7 s late. A limit such as 64 KB would end that,
+  but would refuse a larger report that's valid.
 
 ## What must always hold
 1. My stream is halted only after a full window of reports in a row were bad in both loss and
@@ -27,11 +38,11 @@
   unreachable.
 - A report that gives one of its three fields twice is malformed. So is one whose `sequence` isn't
   null or a whole number that fits in a signed 64-bit integer.
-- A `sequence` that goes down is a new report, since the relay may have restarted.
 - Each registration has its own counts and handler. If two share an endpoint, halting one doesn't
   stop the other from dialing it. Registering a halted stream again starts it from zero.
 - A handler doesn't begin once its stream is unregistered. One that has begun isn't interrupted by
-  that, and has 5 s to finish if the monitor is canceled or fails.
+  that, and has 5 s to finish if the monitor is canceled or fails. A panic in the monitor's body ends
+  it at once.
 - A stream that a handler registers after the monitor has stopped is never polled.
 - A panic in a handler ends only that handler, which isn't run again. A panic in a poll counts as an
   unreachable endpoint, and the polling goes on.

@@ -46,7 +46,8 @@ An endpoint answers a GET with a 2xx and JSON like this. Other fields are ignore
   **If your relay leaves it out, don't poll more often than the relay publishes,** or one bad report
   will be counted several times.
 - A malformed report, any other status, or no answer changes neither count. The log says when a
-  stream's reports stop, and when they resume.
+  stream's polls begin to go that way, and when they bring reports again. It says nothing of a relay
+  that keeps sending the same `sequence`, though that stream can't be halted either.
 
 For credentials, another protocol or another format, provide the port `breaker.Endpoints` yourself,
 in a `with` around `monitor`, and have its `fetch` return that JSON.
@@ -84,10 +85,10 @@ These are proved, for any settings and any answers from the endpoint.
 | What's proved | Where the proof stops |
 |-|-|
 | A stream is halted exactly when its latest full window of reports were all excessive in both ways, and at most once. Polls that brought no report, and repeats of a numbered one, play no part. | "Halted" means that the step which starts its handler is taken. |
-| The handler's run calls the handler exactly once. | Starting that run, and the run that polls, is only tested. So are the two one-line functions, `halt` and `call_handler`, whose calls the claims count. |
-| A stream's polling dials only its own endpoint, and never after the stream is halted. | It doesn't cover what a handler dials, or another registration. |
+| The handler's run calls the handler exactly once. | Starting that run, and the run that polls with the stream that was registered, is only tested. So are the two one-line functions, `halt` and `call_handler`, whose calls the claims count. |
+| A stream's polling dials only its own endpoint, and never after the stream is halted. | It doesn't cover what a handler or a provider of your own dials, or another registration. |
 | Each count moves by its own reading alone. | |
-| A poll dials at most once, and brings a report just if the answer's body was one. So an endpoint that's down or sends nonsense changes neither count, and that alone never halts a stream. | Which bodies are reports, and what they say, is only tested. A poll that's cut off by a panic or a cancel brings no report, whatever the answer was. |
+| A poll dials at most once, and brings a report just if the answer's body was one. So an endpoint that's down or sends nonsense changes neither count, and that alone never halts a stream. | Which bodies are reports, and what they say, is only tested. A poll that's cut off by a panic or a cancel brings no report, whatever the answer was. That nothing else cuts one off is only tested. |
 | The polling of a stream that hasn't degraded is only given up when a poll or a pause says that it was canceled. Those are given the stream's own timeout and interval. | That they keep to those times, and only say so after a real cancel, is only tested. |
 | The default provider asks the HTTP client for one GET of the endpoint, with no redirects, no time limit of its own and a body of up to 16 MB. It passes on the body of any 2xx, and of nothing else. | What the client does with that request is only tested. A provider of your own isn't covered. |
 
@@ -96,7 +97,8 @@ A claim that something *does* happen leaves out a run that panics or never ends.
 These are only tested too: unregistering, stopping the monitor, a handler's 5 s to finish, the log and
 keeping stream keys out of it, and that one stream's trouble or registration leaves the others alone.
 The tests include a plain model on generated scripts, simulated lost calls, panics and races, the real
-HTTP client on a simulated network, and 400 streams over real connections.
+HTTP client on a simulated network, 400 streams over real connections, generated handlers during a
+stop, and a stop with 5,000 handlers at work.
 
 Two things are checked at run time. A report whose readings are out of range is malformed. A stream's
 setting that's out of range panics, wherever the compiler can't prove that it's in range.
