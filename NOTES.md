@@ -30,7 +30,7 @@
 4. An endpoint that's down, or that sends nonsense, changes neither count.
 5. A halted stream's handler runs exactly once, and its endpoint isn't dialed again.
 6. Trouble with one stream's endpoint or handler doesn't hold up or halt another stream.
-7. Once the monitor has stopped, nothing is dialed and no handler begins.
+7. Once the monitor has stopped, no stream is polled and no handler begins.
 
 ## Other rules
 - Counts don't expire. Bad reports on both sides of an outage are consecutive, however long it was.
