@@ -10,6 +10,13 @@ pub const slow: Reply = :report(0.0, 900ms)
 pub const bad: Reply = :report(0.5, 900ms)
 pub const garbled: Reply = :body("<html>")
 
+pub fn numbered(sequence: Int, loss: F64, ms: F64) -> Reply {
+  :body("\{\"loss_fraction\": {loss}, \"round_trip_ms\": {ms}, \"sequence\": {sequence}}")
+}
+
+pub fn good_numbered(sequence: Int) -> Reply { numbered(sequence, 0.0, 20.0) }
+pub fn bad_numbered(sequence: Int) -> Reply { numbered(sequence, 0.2, 800.0) }
+
 // Stands for whatever a handler would call to stop a stream.
 pub port Player {
   halt(name: Str)
