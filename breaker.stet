@@ -125,6 +125,11 @@ fn poll_until_degraded(stream: Stream) -> Bool {
   claim before poll(_, _) { not has_degraded(stream) }
   claim before Endpoints.fetch(dialed) { dialed == stream.endpoint and not has_degraded(stream) }
 
+  // Just those reports are counted, each once and in order, so a repeat changes neither count.
+  claim before Counts.add(_, added, _) {
+    identical(reports_so_far().get(Counts.add.calls.size), added)
+  }
+
   // Every dial is a poll's, so no answer is left out of that.
   claim never uses Endpoints.fetch except [poll]
 
@@ -140,6 +145,7 @@ fn poll_until_degraded(stream: Stream) -> Bool {
   loop {
     invariant counted.describe(reports_so_far(), stream.thresholds)
     invariant not counted.have_reached(stream.window)
+    invariant Counts.add.calls.size == reports_so_far().size
     invariant identical(previous, reports_so_far().last())
 
     polled = poll(stream.endpoint, stream.timeout) else return false
@@ -254,13 +260,26 @@ spec fn has_sent_bad_report(thresholds: Thresholds) -> Bool {
   }
 }
 
-// The reports that these polls brought, leaving out any that has the number of the one before it.
+// The reports that these polls brought, leaving out repeats.
 spec fn distinct_reports(polls: [Poll?]) -> [Report] {
+  // No numbered report comes again until 64 others have.
+  claim every i in 0..result.size, j in i + 1..min(i + 65, result.size) {
+    result[j].sequence is none or result[i] != result[j]
+  }
+
   latest = polls.last() else return []
   earlier = distinct_reports(polls[..polls.size - 1])
   some(:report(found)) = latest else return earlier
-  is_repeat = found.sequence is some(number) and earlier.last()?.sequence == number
-  if is_repeat { earlier } else { earlier + [found] }
+  if is_repeat(found, earlier) { earlier } else { earlier + [found] }
+}
+
+spec fn is_repeat(found: Report, counted: [Report]) -> Bool {
+  number = found.sequence else return false
+  counted.last()?.sequence == number or any i in max(0, counted.size - 64)..counted.size {
+    counted[i].sequence == number
+      and counted[i].loss_fraction == found.loss_fraction
+      and counted[i].round_trip_ms == found.round_trip_ms
+  }
 }
 
 spec fn reports_so_far() -> [Report] {

@@ -41,7 +41,8 @@ fn halting_dial(script: Script) -> Int? {
   var readings = List<Reading>()
   for index, step in script.steps {
     reading = step.as_reading() else continue
-    if reading.number is not none and readings.last()?.number == reading.number { continue }
+    is_known = readings.last()?.number == reading.number or readings.last_items(64).has(reading)
+    if reading.number is not none and is_known { continue }
     readings.push(reading)
     latest = readings.last_items(script.window)
     are_all_bad = latest.all(r => r.loss is :over | :far_over and r.round_trip is :over | :far_over)
@@ -58,7 +59,7 @@ fn register_all(scripts: [Script]) {
   }
 }
 
-test "streams that run side by side are each halted just when the model says" (scripts: Scripts) {
+fn expect_halts_as_modeled(scripts: [Script]) {
   _ = monitor_for(3m, () => register_all(scripts))
   for index, script in scripts {
     halts = Player.halted.count(name => name == "{index}")
@@ -69,4 +70,24 @@ test "streams that run side by side are each halted just when the model says" (s
       expect halts == 0 and dials > script.steps.size
     }
   }
+}
+
+test "streams that run side by side are each halted just when the model says" (scripts: Scripts) {
+  expect_halts_as_modeled(scripts)
+}
+
+// There are only six of these, so old ones often come back.
+data Cached { number: Number, is_bad: Bool }
+type Replays = List<Cached> where it.size <= 24
+
+fn Cached.step(self) -> Step {
+  level: Level = if @is_bad { :over } else { :under }
+  :reading(Reading { loss: level, round_trip: level, number: @number })
+}
+
+test "however caches replay reports, a stream is halted just when the model says" (
+  replays: Replays,
+) {
+  steps = replays.map(cached => cached.step())
+  expect_halts_as_modeled([2, 3, 4].map(window => Script { window, steps }))
 }
