@@ -11,9 +11,6 @@
   optional `sequence` that lets a repeat be skipped. Without it, every answer counts as a new report, so
   a relay that publishes every 5 s fills a window of 5 with one bad report, at the default interval.
   Skipping identical answers instead would never halt a stream whose bad readings are steady.
-- **Can an endpoint serve an old report again?** A `sequence` that goes down counts as a new report,
-  since the relay may have restarted. So two replicas that answer 7, 8, 7, 8, 7 fill a window of 5
-  with two bad reports. Skipping lower numbers instead would ignore a restarted relay for a long time.
 - **Should the log say when a relay's `sequence` stops changing?** That stream can't be halted, and
   nothing says so. It would take a setting for how long is too long.
 - **Is 16 MB the right limit for a report?** Bodies are parsed one at a time, so huge ones do hold up
@@ -22,8 +19,8 @@
   but would refuse a larger report that's valid.
 
 ## What must always hold
-1. My stream is halted only after a full window of reports in a row were bad in both loss and
-   round-trip time. One bad moment never stops it.
+1. My stream is halted only when its latest full window of counted reports were all bad in both loss
+   and round-trip time. One bad moment never stops it.
 2. My stream is halted as soon as that has happened.
 3. Acceptable loss resets the loss count and nothing else. The round-trip count follows the
    report's own round-trip time.
@@ -31,9 +28,12 @@
 5. A halted stream's handler runs exactly once, and its endpoint isn't dialed again.
 6. Trouble with one stream's endpoint or handler doesn't hold up or halt another stream.
 7. Once the monitor has stopped, no stream is polled and no handler begins.
+8. A numbered report that's among my stream's last 64 counted is never counted again.
 
 ## Other rules
 - Counts don't expire. Bad reports on both sides of an outage are consecutive, however long it was.
+- Reports with no number take their places among the last 64 counted. Readings are compared as
+  numbers, so `20` is `2e1`, and other fields play no part in what's a repeat.
 - Redirects aren't followed, and a body over the HTTP client's 16 MB isn't read. Both count as
   unreachable.
 - A report that gives one of its three fields twice is malformed. So is one whose `sequence` isn't

@@ -42,9 +42,13 @@ An endpoint answers a GET with a 2xx and JSON like this. Other fields are ignore
 
 - `loss_fraction` is 0 to 1, and `round_trip_ms` is 0 or more. A reading is excessive if it's above
   its threshold. Each adds one to its own count if it's excessive, and resets just that count if not.
-- `sequence` is optional. A report with the same number as the one before it isn't counted again.
-  **If your relay leaves it out, don't poll more often than the relay publishes,** or one bad report
-  will be counted several times.
+- `sequence` is optional. **If your relay leaves it out, don't poll more often than the relay
+  publishes,** or one bad report will be counted several times.
+- A numbered report is a *repeat*, and changes neither count, if it has the number of the last report
+  that was counted, or the number and both readings of any of the last 64 counted for this
+  registration. Any other is new, even with a lower number, so a restarted relay is still heard.
+  That has limits. An old report that was never fetched, or is further back, counts as new. A
+  restarted relay's exact copy of a recent report doesn't.
 - A malformed report, any other status, or no answer changes neither count. The log says when a
   stream's polls begin to go that way, and when they bring reports again. It says nothing of a relay
   that keeps sending the same `sequence`, though that stream can't be halted either.
@@ -85,6 +89,7 @@ These are proved, for any settings and any answers from the endpoint.
 | What's proved | Where the proof stops |
 |-|-|
 | A stream is halted exactly when its latest full window of reports were all excessive in both ways, and at most once. Polls that brought no report, and repeats of a numbered one, play no part. | "Halted" means that the step which starts its handler is taken. |
+| Each report is counted once, unless it's a repeat. A numbered report that's among the last 64 counted is never counted again. | |
 | The handler's run calls the handler exactly once. | Starting that run, and the run that polls with the stream that was registered, is only tested. So are the two one-line functions, `halt` and `call_handler`, whose calls the claims count. |
 | A stream's polling dials only its own endpoint, and never after the stream is halted. | It doesn't cover what a handler or a provider of your own dials, or another registration. |
 | Each count moves by its own reading alone. | |

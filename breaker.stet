@@ -8,7 +8,7 @@ import runs
 import tasks
 import web { Http }
 import ./counts { Counts }
-import ./report { Report }
+import ./report { Recent, Report }
 
 pub type Fraction = report.Fraction
 pub type RoundTrip = counts.RoundTrip
@@ -141,19 +141,19 @@ fn poll_until_degraded(stream: Stream) -> Bool {
   claim before pause(time) { time == stream.interval }
   claim result or was_canceled()
 
-  var counted = Counts {}, previous: Report? = none, was_usable = true
+  var counted = Counts {}, recent = Recent {}, was_usable = true
   loop {
     invariant counted.describe(reports_so_far(), stream.thresholds)
     invariant not counted.have_reached(stream.window)
     invariant Counts.add.calls.size == reports_so_far().size
-    invariant identical(previous, reports_so_far().last())
+    invariant identical(recent.reports, reports_so_far()[max(0, reports_so_far().size - 64)..])
 
     polled = poll(stream.endpoint, stream.timeout) else return false
     log_change(stream.name, was_usable, polled)
     was_usable = polled is :report(_)
 
-    if polled is :report(latest) and not latest.repeats(previous) {
-      previous = latest
+    if polled is :report(latest) and not latest.repeats(recent) {
+      recent.add(latest)
       counted.add(latest, stream.thresholds)
       if counted.have_reached(stream.window) { return true }
     }

@@ -15,8 +15,19 @@ pub data Report is Json {
 // Skips any other fields that the relay sends.
 pub fn Report.parse(body: [u8]) -> Report fails json.Error { json.decode<Report>(body) }
 
-// Whether a poll got the same report again, because the relay hasn't published a new one. A lower
-// number is a new report, since a relay that restarts may count from the start.
-pub fn Report.repeats(self, previous: Report?) -> Bool {
-  @sequence is not none and previous is some(earlier) and earlier.sequence == @sequence
+// The latest reports that were counted for one registration, oldest first.
+pub data Recent { reports: List<Report> = [] }
+
+const max_recent = 64
+
+pub fn Recent.add(edit self, report: Report) {
+  @reports.push(report)
+  if @reports.size > max_recent { @reports.remove(0) }
+}
+
+// Whether the relay hasn't published a new report, or a cache has served an old one. An earlier
+// number with other readings is a new report, since a relay that restarts may count from the start.
+pub fn Report.repeats(self, recent: Recent) -> Bool {
+  @sequence is not none
+    and (recent.reports.last()?.sequence == @sequence or recent.reports.has(self))
 }
