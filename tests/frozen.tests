@@ -1,7 +1,10 @@
 // What the log says of a relay that keeps repeating itself, and when it says so.
 
-import breaker { Endpoints, Reply }
-import ./helpers { FakePlayer, Player, bad_numbered, endpoint, good_numbered, monitor_for, stream }
+import breaker { Endpoints, Reply, Stream }
+import tasks
+import ./helpers {
+  FakePlayer, Player, bad_numbered, endpoint, good, good_numbered, monitor_for, stream,
+}
 
 // Keeps each line with the time since the test began.
 shared data TimedLog { started: MonotonicTime, lines: List<(Duration, Text)> = [] }
@@ -54,4 +57,64 @@ test "after a long outage, only a new report says that reports have resumed" {
 test "after a short outage a repeat will do, but it doesn't start the 30 s again" {
   play([good_numbered(7), :unreachable].list() + List.filled(60, good_numbered(7)))
   expect Log.lines == [(1s, down), (2s, resumed), (30s, frozen)]
+}
+
+// Times are drawn in steps of 5 s, so that a repeat often arrives just at the limit.
+type Steps = Int where 0 <= it <= 3
+type Number = Int where 0 <= it <= 1
+type Content = numbered(Number) | unnumbered | unreachable
+data Answer { delay: Steps, content: Content }
+type Answers = List<Answer> where 1 <= it.size <= 24
+
+// Gives each of its answers after that answer's delay, and then no more.
+data SlowRelay { answers: Answers }
+
+SlowRelay is Endpoints {
+  fn fetch(self, url: Url) -> Endpoints.fetch {
+    delay = @answers.get(Endpoints.dial_count(url))?.delay
+    if tasks.sleep(delay.map(steps => steps * 5s) else forever) is not :woke { return :canceled }
+    Endpoints.fetch(url)
+  }
+}
+
+fn Answer.reply(self) -> Reply {
+  match @content {
+    :numbered(number) => good_numbered(number)
+    :unnumbered => good
+    :unreachable => :unreachable
+  }
+}
+
+// Works out the line that each poll calls for, and keeps those that turn the log's state around.
+fn modeled_log(answers: [Answer], interval: Duration) -> List<(Duration, Text)> {
+  var counted = List<(Content, Duration)>(), lines = List<(Duration, Text)>()
+  for index, answer in answers {
+    arrival = index * interval + answers[..index + 1].sum(each => each.delay) * 5s
+    is_repeat =
+      answer.content is :numbered(_) and counted.any(((seen, _)) => seen == answer.content)
+    if answer.content is not :unreachable and not is_repeat {
+      counted.push((answer.content, arrival))
+    }
+
+    is_stale = counted.all(((_, time)) => arrival - time >= 30s)
+    line = if answer.content is :unreachable { down } else if is_stale { frozen } else { resumed }
+    if (line == resumed) == (lines.size % 2 == 1) { lines.push((arrival, line)) }
+  }
+
+  lines
+}
+
+test "the log says once, and on time, when a stream loses its reports or gets them back" (
+  answers: Answers,
+  steps: Steps,
+) {
+  interval = (steps + 1) * 5s
+  Endpoints.script(endpoint("news"), answers.map(answer => answer.reply()))
+  with Endpoints = SlowRelay { answers } {
+    _ = monitor_for(1h, () => {
+      _ = breaker.register(Stream { ..stream("news", 1), interval, timeout: forever })
+    })
+  }
+
+  expect Log.lines == modeled_log(answers, interval)
 }
