@@ -11,8 +11,6 @@
   optional `sequence` that lets a repeat be skipped. Without it, every answer counts as a new report, so
   a relay that publishes every 5 s fills a window of 5 with one bad report, at the default interval.
   Skipping identical answers instead would never halt a stream whose bad readings are steady.
-- **Should the log say when a relay's `sequence` stops changing?** That stream can't be halted, and
-  nothing says so. It would take a setting for how long is too long.
 - **Is 16 MB the right limit for a report?** Bodies are parsed one at a time, so huge ones do hold up
   other streams a little, against rule 6. Forty endpoints that each sent 16 MB of nonsense took 660 MB
   of memory, and made another stream's polls up to 0.7 s late. A limit such as 64 KB would end that,
@@ -29,6 +27,7 @@
 6. Trouble with one stream's endpoint or handler doesn't hold up or halt another stream.
 7. Once the monitor has stopped, no stream is polled and no handler begins.
 8. A numbered report that's among my stream's last 64 counted is never counted again.
+9. If my stream's relay keeps repeating itself, the log tells me, once.
 
 ## Other rules
 - Counts don't expire. Bad reports on both sides of an outage are consecutive, however long it was.
@@ -46,4 +45,8 @@
 - A stream that a handler registers after the monitor has stopped is never polled.
 - A panic in a handler ends only that handler, which isn't run again. A panic in a poll counts as an
   unreachable endpoint, and the polling goes on.
+- A gap in the reports gets one line, with its first reason. So there's no second line if an endpoint
+  that was down comes back with only stale repeats, or if a frozen relay goes down.
+- A repeat that's earlier than `stale_after` is a report for the log, so after a short outage it says
+  that reports have resumed. It doesn't start that time again.
 - The log names a stream by its `name` and not its endpoint, which may hold a stream key.

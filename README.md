@@ -30,8 +30,10 @@ limits still hold it, so list your relays there, as in `may connect to 127.0.0.1
 | `register(stream)` | Starts polling at once, in the background. Call it at any time inside `monitor`, even from a handler. |
 | `registration.unregister()` | Stops polling a stream without halting it. `register` returns the registration. |
 
-A `Stream` also has an `interval` between polls (1 s) and a `timeout` for each (5 s). Its handler may
-wait and do I/O. It's called once and never retried, so it has to deal with its own failures.
+A `Stream` also has an `interval` between polls (1 s), a `timeout` for each (5 s), and `stale_after`,
+which is how long it may go without a new report before repeats are logged (30 s). Each is more than
+zero. Its handler may wait and do I/O. It's called once and never retried, so it has to deal with its
+own failures.
 
 ## Reports
 An endpoint answers a GET with a 2xx and JSON like this. Other fields are ignored.
@@ -50,8 +52,10 @@ An endpoint answers a GET with a 2xx and JSON like this. Other fields are ignore
   That has limits. An old report that was never fetched, or is further back, counts as new. A
   restarted relay's exact copy of a recent report doesn't.
 - A malformed report, any other status, or no answer changes neither count. The log says when a
-  stream's polls begin to go that way, and when they bring reports again. It says nothing of a relay
-  that keeps sending the same `sequence`, though that stream can't be halted either.
+  stream's polls begin to go that way, and when they bring reports again.
+- For the log, a repeat is such a poll too, if it arrives `stale_after` or longer after the last
+  counted report did: `breaker: no reports for news: only repeats for 30s`. The polling goes on, and
+  the setting never changes a count.
 
 For credentials, another protocol or another format, provide the port `breaker.Endpoints` yourself,
 in a `with` around `monitor`, and have its `fetch` return that JSON.

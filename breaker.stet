@@ -55,7 +55,8 @@ pub data Stream {
   window: Window,
   halt: later fn(),
   interval: Period = 1s,  // from the end of one poll to the start of the next
-  timeout: Period = 5s,   // how long a poll waits before it takes the endpoint to be unreachable
+  timeout: Period = 5s,  // how long a poll waits before it takes the endpoint to be unreachable
+  stale_after: Period = 30s,  // how long it may go without a new report before repeats are logged
 }
 
 // A stream that has been registered. Dropping this doesn't stop the polling.
@@ -75,7 +76,7 @@ pub fn monitor<E>(body: scope fn() fails E) fails E uses tasks {
 
 // Starts to poll a stream's endpoint in the background. Call it at any time inside `monitor`, even
 // from a halt handler. Once the monitor has stopped, the stream is never polled.
-pub fn register(take stream: Stream) -> Registration uses tasks, Log, Endpoints.fetch {
+pub fn register(take stream: Stream) -> Registration uses tasks, Log, Endpoints.fetch, Clock {
   run = runs.start(() => {
     if wait_to_begin() { watch(stream, start_handler) }
   })
@@ -142,6 +143,7 @@ fn poll_until_degraded(stream: Stream) -> Bool {
   claim result or was_canceled()
 
   var counted = Counts {}, recent = Recent {}, was_usable = true
+  var counted_at = MonotonicTime.distant_past()
   loop {
     invariant counted.describe(reports_so_far(), stream.thresholds)
     invariant not counted.have_reached(stream.window)
@@ -149,15 +151,17 @@ fn poll_until_degraded(stream: Stream) -> Bool {
     invariant identical(recent.reports, reports_so_far()[max(0, reports_so_far().size - 64)..])
 
     polled = poll(stream.endpoint, stream.timeout) else return false
-    log_change(stream.name, was_usable, polled)
-    was_usable = polled is :report(_)
-
-    if polled is :report(latest) and not latest.repeats(recent) {
-      recent.add(latest)
+    if polled is :report(latest, arrived) and not latest.repeats(recent) {
       counted.add(latest, stream.thresholds)
-      if counted.have_reached(stream.window) { return true }
+      recent.add(latest)
+      counted_at = arrived
     }
 
+    problem = polled.problem(counted_at, stream.stale_after)
+    log_change(stream.name, was_usable, problem)
+    was_usable = problem is none
+
+    if counted.have_reached(stream.window) { return true }
     if not pause(stream.interval) { return false }
   }
 }
@@ -182,7 +186,7 @@ fn start_handler(stream: Stream) {
 
 fn call_handler(stream: Stream) { stream.halt() }
 
-type Poll = report(Report) | unusable(LogLine) | stopped(LogLine)
+type Poll = report(Report, arrived: MonotonicTime) | unusable(LogLine) | stopped(LogLine)
 
 // Returns none if the stream was unregistered meanwhile, even if a report arrived too.
 fn poll(endpoint: Url, timeout: Period) -> Poll? {
@@ -204,22 +208,33 @@ fn fetch_report(endpoint: Url, timeout: Period) -> Poll {
   claim last Endpoints.fetch returned answer and result.is_true_to(answer)
 
   match tasks.limit_waits(timeout, () => Endpoints.fetch(endpoint)) {
-    :body(body) =>
-      :report(Report.parse(body) catch json.Error(e) { return :unusable("malformed report: {e}") })
+    :body(body) => {
+      arrived = Clock.monotonic()
+      found = Report.parse(body) catch json.Error(e) { return :unusable("malformed report: {e}") }
+      :report(found, arrived)
+    }
     :unreachable(reason) => :unusable("unreachable: {reason}")
     :timed_out | :canceled => :unusable("no answer within {timeout}")
     :malformed => :unusable("the call broke")
   }
 }
 
+// Why the log takes this for a poll that brought no report, if it does. `counted_at` is when the
+// last counted report arrived, which may be this one, so only a repeat can be stale.
+fn Poll.problem(self, counted_at: MonotonicTime, stale_after: Period) -> LogLine? {
+  match self {
+    :unusable(reason) | :stopped(reason) => reason
+    :report(_, arrived) if arrived - counted_at >= stale_after => "only repeats for {stale_after}"
+    :report(_, _) => none
+  }
+}
+
 // A stream with no reports can't be halted, so the operator has to hear of it. Only changes are
 // logged, since an endpoint may be down for hours.
-fn log_change(name: Str, was_usable: Bool, polled: Poll) {
-  match polled {
-    :unusable(reason) | :stopped(reason) => if was_usable {
-      Log.line("breaker: no reports for {name}: {reason}")
-    }
-    :report(_) => if not was_usable { Log.line("breaker: reports for {name} have resumed") }
+fn log_change(name: Str, was_usable: Bool, problem: LogLine?) {
+  match problem {
+    some(reason) => if was_usable { Log.line("breaker: no reports for {name}: {reason}") }
+    none => if not was_usable { Log.line("breaker: reports for {name} have resumed") }
   }
 }
 
@@ -248,7 +263,7 @@ spec fn report_in(answer: Endpoints.fetch) -> Report? {
 
 spec fn Poll.is_true_to(self, answer: Endpoints.fetch) -> Bool {
   if report_in(answer) is some(sent) {
-    identical(self, :report(sent))
+    self is :report(found, _) and identical(found, sent)
   } else {
     self is :unusable(_)
   }
@@ -269,7 +284,7 @@ spec fn distinct_reports(polls: [Poll?]) -> [Report] {
 
   latest = polls.last() else return []
   earlier = distinct_reports(polls[..polls.size - 1])
-  some(:report(found)) = latest else return earlier
+  some(:report(found, _)) = latest else return earlier
   if is_repeat(found, earlier) { earlier } else { earlier + [found] }
 }
 

@@ -21,6 +21,8 @@ const frozen = "breaker: no reports for news: only repeats for 30s"
 const down = `breaker: no reports for news: unreachable: "connection refused"`
 const resumed = "breaker: reports for news have resumed"
 
+fn frozen_for(time: Duration) -> Text { "breaker: no reports for news: only repeats for {time}" }
+
 // Polls a stream with a window of 3 once a second, until it's halted or the replies are used up.
 fn play(replies: [Reply]) {
   Endpoints.script(endpoint("news"), replies)
@@ -45,6 +47,30 @@ test "caches that take turns with old reports are frozen too" {
 test "a relay that publishes every 10 s isn't logged" {
   play(slow_relay())
   expect Log.lines.is_empty()
+}
+
+test "with a setting of 5 s, that relay is logged 5 s after each report" {
+  Endpoints.script(endpoint("news"), slow_relay())
+  _ = monitor_for(599.5s, () => {
+    _ = breaker.register(Stream { ..stream("news", 3), stale_after: 5s })
+  })
+
+  expect Log.lines.size == 119
+  for index, line in Log.lines {
+    expect line == ((index + 1) * 5s, if index % 2 == 0 { frozen_for(5s) } else { resumed })
+  }
+}
+
+test "the setting changes no count, and no poll" {
+  stale_after = each(1us, 2s, forever)
+  Endpoints.script(endpoint("news"), [7, 7, 7, 7, 8, 8, 7, 8, 9, 10].map(bad_numbered))
+  started = Clock.monotonic()
+  expect monitor_for(1m, () => {
+    _ = breaker.register(Stream { ..stream("news", 3), stale_after })
+  })
+
+  expect Clock.monotonic() - started == 8s
+  expect Player.halted == ["news"]
 }
 
 test "after a long outage, only a new report says that reports have resumed" {
@@ -86,7 +112,11 @@ fn Answer.reply(self) -> Reply {
 }
 
 // Works out the line that each poll calls for, and keeps those that turn the log's state around.
-fn modeled_log(answers: [Answer], interval: Duration) -> List<(Duration, Text)> {
+fn modeled_log(
+  answers: [Answer],
+  interval: Duration,
+  stale_after: Duration,
+) -> List<(Duration, Text)> {
   var counted = List<(Content, Duration)>(), lines = List<(Duration, Text)>()
   for index, answer in answers {
     arrival = index * interval + answers[..index + 1].sum(each => each.delay) * 5s
@@ -96,8 +126,15 @@ fn modeled_log(answers: [Answer], interval: Duration) -> List<(Duration, Text)> 
       counted.push((answer.content, arrival))
     }
 
-    is_stale = counted.all(((_, time)) => arrival - time >= 30s)
-    line = if answer.content is :unreachable { down } else if is_stale { frozen } else { resumed }
+    is_stale = counted.all(((_, time)) => arrival - time >= stale_after)
+    line = if answer.content is :unreachable {
+      down
+    } else if is_stale {
+      frozen_for(stale_after)
+    } else {
+      resumed
+    }
+
     if (line == resumed) == (lines.size % 2 == 1) { lines.push((arrival, line)) }
   }
 
@@ -106,15 +143,16 @@ fn modeled_log(answers: [Answer], interval: Duration) -> List<(Duration, Text)> 
 
 test "the log says once, and on time, when a stream loses its reports or gets them back" (
   answers: Answers,
-  steps: Steps,
+  interval_steps: Steps,
+  stale_steps: Steps,
 ) {
-  interval = (steps + 1) * 5s
+  (interval, stale_after) = ((interval_steps + 1) * 5s, (stale_steps + 1) * 10s)
   Endpoints.script(endpoint("news"), answers.map(answer => answer.reply()))
   with Endpoints = SlowRelay { answers } {
     _ = monitor_for(1h, () => {
-      _ = breaker.register(Stream { ..stream("news", 1), interval, timeout: forever })
+      _ = breaker.register(Stream { ..stream("news", 1), interval, stale_after, timeout: forever })
     })
   }
 
-  expect Log.lines == modeled_log(answers, interval)
+  expect Log.lines == modeled_log(answers, interval, stale_after)
 }
