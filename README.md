@@ -99,12 +99,13 @@ These are proved, for any settings and any answers from the endpoint.
 | Each count moves by its own reading alone. | |
 | A poll dials at most once, and brings a report just if the answer's body was one. So an endpoint that's down or sends nonsense changes neither count, and that alone never halts a stream. | Which bodies are reports, and what they say, is only tested. A poll that's cut off by a panic or a cancel brings no report, whatever the answer was. That nothing else cuts one off is only tested. |
 | The polling of a stream that hasn't degraded is only given up when a poll or a pause says that it was canceled. Those are given the stream's own timeout and interval. | That they keep to those times, and only say so after a real cancel, is only tested. |
+| A stream's polling logs one line when its polls stop bringing reports, one when they bring them again, and none in between. A repeat brings none just if it arrived `stale_after` or longer after the last counted report. So a relay that keeps repeating itself is logged once. | What the lines say, and that a report's time of arrival is read from the clock, is only tested. |
 | The default provider asks the HTTP client for one GET of the endpoint, with no redirects, no time limit of its own and a body of up to 16 MB. It passes on the body of any 2xx, and of nothing else. | What the client does with that request is only tested. A provider of your own isn't covered. |
 
 A claim that something *does* happen leaves out a run that panics or never ends.
 
-These are only tested too: unregistering, stopping the monitor, a handler's 5 s to finish, the log and
-keeping stream keys out of it, and that one stream's trouble or registration leaves the others alone.
+These are only tested too: unregistering, stopping the monitor, a handler's 5 s to finish, keeping
+stream keys out of the log, and that one stream's trouble or registration leaves the others alone.
 The tests include a plain model on generated scripts, simulated lost calls, panics and races, the real
 HTTP client on a simulated network, 400 streams over real connections, generated handlers during a
 stop, and a stop with 5,000 handlers at work.

@@ -142,6 +142,19 @@ fn poll_until_degraded(stream: Stream) -> Bool {
   claim before pause(time) { time == stream.interval }
   claim result or was_canceled()
 
+  // The log is told of every poll that isn't canceled: whether it brought a report, and whether the
+  // one before it did. So a relay that keeps repeating itself is logged, once.
+  claim before log_change(name, was_heard, problem) {
+    polls = polls_so_far()
+    name == stream.name
+      and was_heard == is_heard(polls[..polls.size - 1], stream.stale_after)
+      and (problem is none) == is_heard(polls, stream.stale_after)
+  }
+
+  claim never uses Log except [log_change, poll]
+  claim before pause(_) { log_change.calls.size == poll.calls.size }
+  claim if result { log_change.calls.size == poll.calls.size }
+
   var counted = Counts {}, recent = Recent {}, was_usable = true
   var counted_at = MonotonicTime.distant_past()
   loop {
@@ -149,6 +162,9 @@ fn poll_until_degraded(stream: Stream) -> Bool {
     invariant not counted.have_reached(stream.window)
     invariant Counts.add.calls.size == reports_so_far().size
     invariant identical(recent.reports, reports_so_far()[max(0, reports_so_far().size - 64)..])
+    invariant log_change.calls.size == poll.calls.size
+    invariant was_usable == is_heard(polls_so_far(), stream.stale_after)
+    invariant counted_at == last_counted_at(polls_so_far())
 
     polled = poll(stream.endpoint, stream.timeout) else return false
     if polled is :report(latest, arrived) and not latest.repeats(recent) {
@@ -232,6 +248,8 @@ fn Poll.problem(self, counted_at: MonotonicTime, stale_after: Period) -> LogLine
 // A stream with no reports can't be halted, so the operator has to hear of it. Only changes are
 // logged, since an endpoint may be down for hours.
 fn log_change(name: Str, was_usable: Bool, problem: LogLine?) {
+  claim Log.line.calls.size == if was_usable == (problem is none) { 0 } else { 1 }
+
   match problem {
     some(reason) => if was_usable { Log.line("breaker: no reports for {name}: {reason}") }
     none => if not was_usable { Log.line("breaker: reports for {name} have resumed") }
@@ -297,9 +315,28 @@ spec fn is_repeat(found: Report, counted: [Report]) -> Bool {
   }
 }
 
-spec fn reports_so_far() -> [Report] {
-  distinct_reports(poll.calls.map(call => call.result else none))
+spec fn last_counted_at(polls: [Poll?]) -> MonotonicTime {
+  latest = polls.last() else return MonotonicTime.distant_past()
+  earlier = polls[..polls.size - 1]
+  if latest is some(:report(found, arrived)) and not is_repeat(found, distinct_reports(earlier)) {
+    arrived
+  } else {
+    last_counted_at(earlier)
+  }
 }
+
+// Whether the latest poll, if there is one, brought a new report or a repeat that isn't stale yet.
+spec fn is_heard(polls: [Poll?], stale_after: Duration) -> Bool {
+  latest = polls.last() else return true
+  earlier = polls[..polls.size - 1]
+  some(:report(found, arrived)) = latest else return false
+  not is_repeat(found, distinct_reports(earlier))
+    or arrived - last_counted_at(earlier) < stale_after
+}
+
+spec fn polls_so_far() -> [Poll?] { poll.calls.map(call => call.result else none) }
+
+spec fn reports_so_far() -> [Report] { distinct_reports(polls_so_far()) }
 
 spec fn has_degraded(stream: Stream) -> Bool {
   counts.is_degraded(reports_so_far(), stream.thresholds, stream.window)
