@@ -84,6 +84,42 @@ test "requests that hang don't hold up another stream on the same relay" {
   expect Player.halted == ["a"]
 }
 
+// The relay never finishes, so a client that went on reading would log a timeout.
+test "a body is given up on at the limit, however its length is given" {
+  status = each(200, 503)
+  framing =
+    each("content-length: 16000000\r\n\r\n", "transfer-encoding: chunked\r\n\r\nf42400\r\n", "\r\n")
+  _ = with_relay(
+    _ => [send(0, "HTTP/1.1 {status} \r\n{framing}{bad_report.pad_end(262_145)}")],
+    () => {
+      _ = monitor_for(10s, () => {
+        _ = breaker.register(Stream { ..stream("a", 1), interval: 1h })
+      })
+    },
+  )
+
+  expect Player.halted.is_empty()
+  expect Log.lines.size == 1
+  expect Log.lines[0].contains("too large") and Log.lines[0].contains("status {status}")
+}
+
+test "the limit is on the body alone, and not on its headers or chunk marks" {
+  body = bad_report.pad_end(262_144)
+  rest = each(
+    "content-length: 262144\r\n\r\n{body}",
+    "transfer-encoding: chunked\r\n\r\n40000\r\n{body}\r\n0\r\n\r\n",
+    "\r\n{body}",
+  )
+  _ = with_relay(
+    _ => send_and_close("HTTP/1.1 200 OK\r\n{rest}"),
+    () => {
+      _ = monitor_for(1s, () => { _ = breaker.register(stream("a", 1)) })
+    },
+  )
+
+  expect Player.halted == ["a"]
+}
+
 type Trouble = not_found | redirected | echo | echo_in_field | cut_off | not_http | reset | silence
 
 // Wherever it can, the relay repeats the path that it was asked for.
