@@ -256,13 +256,13 @@ fn log_change(name: Str, was_usable: Bool, problem: LogLine?) {
   }
 }
 
-// Whether it follows no redirect, sets no time limit of its own, and reads a whole body up to 16
-// MB.
+// Whether it follows no redirect, sets no time limit of its own, and reads a whole body up to the
+// limit and no further.
 spec fn is_plain_get(request: web.Request) -> Bool {
   request.method == "GET"
     and request.max_redirects == 0
     and request.timeout == forever
-    and request.max_body == 16 << 20
+    and request.max_body == 262_144
     and not (request.truncate_body or request.status_only)
 }
 
@@ -274,9 +274,13 @@ spec fn is_answer_to(answer: Endpoints.fetch, sent: Http.send) -> Bool {
   }
 }
 
-// An answer is a report only if it has a body, and that is well formed.
+// An answer is a report only if it has a body, and that is within the limit and well formed.
 spec fn report_in(answer: Endpoints.fetch) -> Report? {
-  if answer is :body(body) and Report.parse(body) returns found { found } else { none }
+  if answer is :body(body) and body.size <= 262_144 and Report.parse(body) returns found {
+    found
+  } else {
+    none
+  }
 }
 
 spec fn Poll.is_true_to(self, answer: Endpoints.fetch) -> Bool {

@@ -13,7 +13,12 @@ pub data Report is Json {
 }
 
 // Skips any other fields that the relay sends.
-pub fn Report.parse(body: [u8]) -> Report fails json.Error { json.decode<Report>(body) }
+pub fn Report.parse(body: [u8]) -> Report fails json.Error {
+  // No other stream is polled during a parse, so every caller has to refuse a large body first.
+  proved require body.size <= 262_144
+
+  json.decode<Report>(body)
+}
 
 // The latest reports that were counted for one registration, oldest first.
 pub data Recent { reports: List<Report> = [] }
