@@ -11,10 +11,6 @@
   optional `sequence` that lets a repeat be skipped. Without it, every answer counts as a new report, so
   a relay that publishes every 5 s fills a window of 5 with one bad report, at the default interval.
   Skipping identical answers instead would never halt a stream whose bad readings are steady.
-- **Is 16 MB the right limit for a report?** Bodies are parsed one at a time, so huge ones do hold up
-  other streams a little, against rule 6. Forty endpoints that each sent 16 MB of nonsense took 660 MB
-  of memory, and made another stream's polls up to 0.7 s late. A limit such as 64 KB would end that,
-  but would refuse a larger report that's valid.
 
 ## What must always hold
 1. My stream is halted only when its latest full window of counted reports were all bad in both loss
@@ -33,8 +29,8 @@
 - Counts don't expire. Bad reports on both sides of an outage are consecutive, however long it was.
 - Reports with no number take their places among the last 64 counted. Readings are compared as
   numbers, so `20` is `2e1`, and other fields play no part in what's a repeat.
-- Redirects aren't followed, and a body over the HTTP client's 16 MB isn't read. Both count as
-  unreachable.
+- Redirects aren't followed, and count as unreachable. So does a body that's too large for the default
+  provider, and the log then gives its status too, even if that isn't a 2xx.
 - A report that gives one of its three fields twice is malformed. So is one whose `sequence` isn't
   null or a whole number that fits in a signed 64-bit integer.
 - Each registration has its own counts and handler. If two share an endpoint, halting one doesn't

@@ -51,14 +51,17 @@ An endpoint answers a GET with a 2xx and JSON like this. Other fields are ignore
   registration. Any other is new, even with a lower number, so a restarted relay is still heard.
   That has limits. An old report that was never fetched, or is further back, counts as new. A
   restarted relay's exact copy of a recent report doesn't.
-- A malformed report, any other status, or no answer changes neither count. The log says when a
-  stream's polls begin to go that way, and when they bring reports again.
+- A body may have 262,144 bytes at most. A longer one is never parsed, whichever provider brought it,
+  and the log's reason says that it's too large. The default provider stops reading at that limit.
+- A body that's too large, a malformed report, any other status, or no answer changes neither count.
+  The log says when a stream's polls begin to go that way, and when they bring reports again.
 - For the log, a repeat is such a poll too, if it arrives `stale_after` or longer after the last
   counted report did: `breaker: no reports for news: only repeats for 30s`. The polling goes on, and
   the setting never changes a count.
 
 For credentials, another protocol or another format, provide the port `breaker.Endpoints` yourself,
-in a `with` around `monitor`, and have its `fetch` return that JSON.
+in a `with` around `monitor`, and have its `fetch` return that JSON. It should stop reading a body
+that's too large, since the package can only refuse one once it's in memory.
 
 ## Testing your program
 In a .tests file, `with breaker` replaces the network with endpoints that you script. Each dial uses
@@ -98,17 +101,18 @@ These are proved, for any settings and any answers from the endpoint.
 | A stream's polling dials only its own endpoint, and never after the stream is halted. | It doesn't cover what a handler or a provider of your own dials, or another registration. |
 | Each count moves by its own reading alone. | |
 | A poll dials at most once, and brings a report just if the answer's body was one. So an endpoint that's down or sends nonsense changes neither count, and that alone never halts a stream. | Which bodies are reports, and what they say, is only tested. A poll that's cut off by a panic or a cancel brings no report, whatever the answer was. That nothing else cuts one off is only tested. |
+| A body over 262,144 bytes is never parsed as a report, whichever provider brought it, and changes neither count. | That the log says it's too large, and that other streams' polls stay on time, is only tested. |
 | The polling of a stream that hasn't degraded is only given up when a poll or a pause says that it was canceled. Those are given the stream's own timeout and interval. | That they keep to those times, and only say so after a real cancel, is only tested. |
 | A stream's polling logs one line when its polls stop bringing reports, one when they bring them again, and none in between. A repeat brings none just if it arrived `stale_after` or longer after the last counted report. So a relay that keeps repeating itself is logged once. | What the lines say, and that a report's time of arrival is read from the clock, is only tested. |
-| The default provider asks the HTTP client for one GET of the endpoint, with no redirects, no time limit of its own and a body of up to 16 MB. It passes on the body of any 2xx, and of nothing else. | What the client does with that request is only tested. A provider of your own isn't covered. |
+| The default provider asks the HTTP client for one GET of the endpoint, with no redirects, no time limit of its own and a body of up to 262,144 bytes. It passes on the body of any 2xx response that the client gives it, and of nothing else. | What the client does with that request is only tested. A provider of your own isn't covered. |
 
 A claim that something *does* happen leaves out a run that panics or never ends.
 
 These are only tested too: unregistering, stopping the monitor, a handler's 5 s to finish, keeping
 stream keys out of the log, and that one stream's trouble or registration leaves the others alone.
 The tests include a plain model on generated scripts, simulated lost calls, panics and races, the real
-HTTP client on a simulated network, 400 streams over real connections, generated handlers during a
-stop, and a stop with 5,000 handlers at work.
+HTTP client on a simulated network, 400 streams over real connections, 40 endpoints that send 16 MB
+each, generated handlers during a stop, and a stop with 5,000 handlers at work.
 
 Two things are checked at run time. A report whose readings are out of range is malformed. A stream's
 setting that's out of range panics, wherever the compiler can't prove that it's in range.

@@ -16,6 +16,9 @@ pub type Thresholds = counts.Thresholds
 pub type Window = counts.Window
 pub type Period = Duration where it > 0s
 
+// The most bytes that a report's body may have. Larger ones would hold up other streams' polls.
+const max_body = 262_144
+
 // The relays' report endpoints.
 pub port Endpoints {
   // Gets the endpoint's latest report, or says why it couldn't. The caller limits the wait.
@@ -39,9 +42,11 @@ pub OverHttp is Endpoints {
     claim web.send called  // That sends nothing if the time has already run out.
 
     // The stream's own timeout applies, which may be longer than the client's default.
-    match web.send(endpoint, web.Request { timeout: forever }) {
+    match web.send(endpoint, web.Request { timeout: forever, max_body }) {
       :response(response) if response.ok() => :body(response.body)
       :response(response) => :unreachable("status {response.status}")
+      :too_large(status, :body) =>
+        :unreachable("status {status}, with a body that's too large: over {max_body} bytes")
       :timed_out | :canceled(_) => :canceled
       other => :unreachable(other.describe())
     }
@@ -224,6 +229,7 @@ fn fetch_report(endpoint: Url, timeout: Period) -> Poll {
   claim last Endpoints.fetch returned answer and result.is_true_to(answer)
 
   match tasks.limit_waits(timeout, () => Endpoints.fetch(endpoint)) {
+    :body(body) if body.size > max_body => :unusable("the body is too large: over {max_body} bytes")
     :body(body) => {
       arrived = Clock.monotonic()
       found = Report.parse(body) catch json.Error(e) { return :unusable("malformed report: {e}") }

@@ -57,5 +57,8 @@ finally:
 delays = [round(later - earlier - 1, 3) for earlier, later in zip(times, times[1:])]
 print("the healthy stream's polls were late by", delays)
 assert statistics.median(delays) < 0.1, delays
+
+# The HTTP client logs a line of its own for a call that fails.
+log = [line for line in log if not line.startswith("client: ")]
 assert sorted(line.split(": ")[1] for line in log) == sorted(f"no reports for {n}" for n in NAMES), log
 assert all("too large" in line for line in log), log

@@ -38,10 +38,10 @@ test "any 2xx can bring a report" {
   expect Player.halted == ["a"]
 }
 
-test "a report with other fields is read up to 16 MB, and no further" {
-  size = each(1000, 16 << 20, (16 << 20) + 1)
+test "a report with other fields is read up to 262,144 bytes, and no further" {
+  size = each(1000, 262_144, 262_145, 16 << 20, (16 << 20) + 1)
   start = `{"loss_fraction": 0.5, "round_trip_ms": 900, "padding": "`
   Http.replies = [web.reply(200, start + "x".repeat(size - start.size - 2) + `"}`)]
   _ = monitor_for(1s, () => { _ = breaker.register(stream("a", 1)) })
-  expect Player.halted.size == if size <= 16 << 20 { 1 } else { 0 }
+  expect Player.halted.size == if size <= 262_144 { 1 } else { 0 }
 }

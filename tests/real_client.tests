@@ -99,8 +99,9 @@ test "a body is given up on at the limit, however its length is given" {
   )
 
   expect Player.halted.is_empty()
-  expect Log.lines.size == 1
-  expect Log.lines[0].contains("too large") and Log.lines[0].contains("status {status}")
+  reason = "status {status}, with a body that's too large: over 262144 bytes"
+  expect Log.lines.filter(line => not line.starts_with("client: "))
+    == ["breaker: no reports for a: unreachable: \"{reason}\""]
 }
 
 test "the limit is on the body alone, and not on its headers or chunk marks" {
