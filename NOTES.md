@@ -1,23 +1,14 @@
 # Notes
 
 ## Open questions
-- **Does a good round-trip time reset the round-trip count?** The spec's summary says that "one good
-  report resets only the loss counter", which could mean that the round-trip count is never reset.
-  But it also counts *consecutive* reports, and moves that count by each report's own reading. So
-  here an acceptable round-trip time resets the round-trip count, and nothing else. That is also the
-  reading that halts fewer streams.
-- **What if a relay publishes less often than it's polled?** One bad report would then be fetched a
-  window's worth of times, and halt the stream. The spec gives no report format, so this one has an
-  optional `sequence` that lets a repeat be skipped. Without it, every answer counts as a new report, so
-  a relay that publishes every 5 s fills a window of 5 with one bad report, at the default interval.
-  Skipping identical answers instead would never halt a stream whose bad readings are steady.
+None.
 
 ## What must always hold
 1. My stream is halted only when its latest full window of counted reports were all bad in both loss
    and round-trip time. One bad moment never stops it.
 2. My stream is halted as soon as that has happened.
-3. Acceptable loss resets the loss count and nothing else. The round-trip count follows the
-   report's own round-trip time.
+3. Acceptable loss resets the loss count and nothing else. An acceptable round-trip time resets the
+   round-trip count and nothing else.
 4. An endpoint that's down, or that sends nonsense, changes neither count.
 5. A halted stream's handler runs exactly once, and its endpoint isn't dialed again.
 6. Trouble with one stream's endpoint or handler doesn't hold up or halt another stream.
@@ -27,14 +18,17 @@
 
 ## Other rules
 - Counts don't expire. Bad reports on both sides of an outage are consecutive, however long it was.
-- Reports with no number take their places among the last 64 counted. Readings are compared as
-  numbers, so `20` is `2e1`, and other fields play no part in what's a repeat.
+- `sequence` is optional. Without it every answer is a new report, and takes its place among the last
+  64 counted.
+- To tell a repeat, readings are compared as numbers, so `20` is `2e1`. Other fields play no part.
 - Redirects aren't followed, and count as unreachable. So does a body that's too large for the default
   provider, and the log then gives its status too, even if that isn't a 2xx.
+- A body that isn't valid JSON is malformed, even for a bare NaN in a field that's ignored.
 - A report that gives one of its three fields twice is malformed. So is one whose `sequence` isn't
   null or a whole number that fits in a signed 64-bit integer.
 - Each registration has its own counts and handler. If two share an endpoint, halting one doesn't
   stop the other from dialing it. Registering a halted stream again starts it from zero.
+- A cancel stops the polling only once the monitor's body has returned.
 - A handler doesn't begin once its stream is unregistered. One that has begun isn't interrupted by
   that, and has 5 s to finish if the monitor is canceled or fails. A panic in the monitor's body ends
   it at once.

@@ -30,13 +30,18 @@ limits still hold it, so list your relays there, as in `may connect to 127.0.0.1
 | `register(stream)` | Starts polling at once, in the background. Call it at any time inside `monitor`, even from a handler. |
 | `registration.unregister()` | Stops polling a stream without halting it. `register` returns the registration. |
 
+Inside `monitor`, whether in its body, a handler or a provider, **don't call `runs.stop_all` or
+`runs.after_each_turn`.** The monitor stops its streams with those. The first would silently end the
+polling of every stream, and the second could let a stream be polled after the monitor has stopped.
+
 A `Stream` also has an `interval` between polls (1 s), a `timeout` for each (5 s), and `stale_after`,
 which is how long it may go without a new report before repeats are logged (30 s). Each is more than
 zero. Its handler may wait and do I/O. It's called once and never retried, so it has to deal with its
 own failures.
 
 ## Reports
-An endpoint answers a GET with a 2xx and JSON like this. Other fields are ignored.
+An endpoint answers a GET with a 2xx and JSON like this. Other fields are ignored. But a body that
+isn't valid JSON is malformed, even for a bare `NaN` in one of those, as Python's `json.dumps` may write.
 
 ```json
 {"loss_fraction": 0.12, "round_trip_ms": 340.5, "sequence": 8812}
@@ -44,8 +49,8 @@ An endpoint answers a GET with a 2xx and JSON like this. Other fields are ignore
 
 - `loss_fraction` is 0 to 1, and `round_trip_ms` is 0 or more. A reading is excessive if it's above
   its threshold. Each adds one to its own count if it's excessive, and resets just that count if not.
-- `sequence` is optional. **If your relay leaves it out, don't poll more often than the relay
-  publishes,** or one bad report will be counted several times.
+- `sequence` is optional, and without it every answer is a new report. **If your relay leaves it out,
+  don't poll more often than the relay publishes,** or one bad report will be counted several times.
 - A numbered report is a *repeat*, and changes neither count, if it has the number of the last report
   that was counted, or the number and both readings of any of the last 64 counted for this
   registration. Any other is new, even with a lower number, so a restarted relay is still heard.

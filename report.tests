@@ -26,6 +26,7 @@ test "anything else is malformed" {
     `{"loss_fraction": null, "round_trip_ms": 900}`,
     `{"loss_fraction": "0.5", "round_trip_ms": 900}`,
     `{"loss_fraction": NaN, "round_trip_ms": 900}`,
+    `{"loss_fraction": 0.5, "round_trip_ms": 900, "jitter": NaN}`,
     `{"loss_fraction": 1.01, "round_trip_ms": 900}`,
     `{"loss_fraction": -0.01, "round_trip_ms": 900}`,
     `{"loss_fraction": 0.5, "round_trip_ms": -1}`,
