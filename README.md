@@ -100,7 +100,7 @@ These are proved, for any settings and any answers from the endpoint.
 
 | What's proved | Where the proof stops |
 |-|-|
-| A stream is halted exactly when its latest full window of reports were all excessive in both ways, and at most once. Polls that brought no report, and repeats of a numbered one, play no part. | "Halted" means that the step which starts its handler is taken. |
+| A stream is halted exactly when its latest full window of counted reports were all excessive in both ways, and at most once. Polls that brought no report, and repeats of a numbered one, play no part. | "Halted" means that the step which starts its handler is taken. |
 | Each report is counted once, unless it's a repeat. A numbered report that's among the last 64 counted is never counted again. | |
 | The handler's run calls the handler exactly once. | Starting that run, and the run that polls with the stream that was registered, is only tested. So are the two one-line functions, `halt` and `call_handler`, whose calls the claims count. |
 | A stream's polling dials only its own endpoint, and never after the stream is halted. | It doesn't cover what a handler or a provider of your own dials, or another registration. |
@@ -108,7 +108,7 @@ These are proved, for any settings and any answers from the endpoint.
 | A poll dials at most once, and brings a report just if the answer's body was one. So an endpoint that's down or sends nonsense changes neither count, and that alone never halts a stream. | Which bodies are reports, and what they say, is only tested. A poll that's cut off by a panic or a cancel brings no report, whatever the answer was. That nothing else cuts one off is only tested. |
 | A body over 262,144 bytes is never parsed as a report, whichever provider brought it, and changes neither count. | That the log says it's too large, and that other streams' polls stay on time, is only tested. |
 | The polling of a stream that hasn't degraded is only given up when a poll or a pause says that it was canceled. Those are given the stream's own timeout and interval. | That they keep to those times, and only say so after a real cancel, is only tested. |
-| A stream's polling logs one line when its polls stop bringing reports, one when they bring them again, and none in between. A repeat brings none just if it arrived `stale_after` or longer after the last counted report. So a relay that keeps repeating itself is logged once. | What the lines say, and that a report's time of arrival is read from the clock, is only tested. |
+| A stream's polling logs one line when its polls stop bringing reports, one when they bring them again, and none in between. A repeat brings none just if it arrived `stale_after` or longer after the last counted report. So a relay that keeps repeating a numbered report is logged once, unless a gap was logged already. | What the lines say, and that a report's time of arrival is read from the clock, is only tested. A provider may log lines of its own, as the HTTP client does when a call fails. |
 | The default provider asks the HTTP client for one GET of the endpoint, with no redirects, no time limit of its own and a body of up to 262,144 bytes. It passes on the body of any 2xx response that the client gives it, and of nothing else. | What the client does with that request is only tested. A provider of your own isn't covered. |
 
 A claim that something *does* happen leaves out a run that panics or never ends.
