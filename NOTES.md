@@ -6,15 +6,22 @@ None.
 ## What must always hold
 1. My stream is halted only when its latest full window of counted reports were all bad in both loss
    and round-trip time. One bad moment never stops it.
-2. My stream is halted as soon as that has happened.
+2. My stream is halted as soon as that has happened, if it has no channel. In a channel, it's halted
+   at the first counted report that leaves its latest full window all bad while enough others are
+   ready, and never otherwise.
 3. Acceptable loss resets the loss count and nothing else. An acceptable round-trip time resets the
    round-trip count and nothing else.
 4. An endpoint that's down, or that sends nonsense, changes neither count.
 5. A halted stream's handler runs exactly once, and its endpoint isn't dialed again.
-6. Trouble with one stream's endpoint or handler doesn't hold up or halt another stream.
+6. Trouble with one stream's endpoint or handler doesn't hold up or halt another stream, except that
+   a channel holds a stream while too few of its other members are ready.
 7. Once the monitor has stopped, no stream is polled and no handler begins.
 8. A numbered report that's among my stream's last 64 counted is never counted again.
 9. If my stream's relay keeps repeating itself, the log tells me, once.
+10. A stream in my channel is never halted unless enough of the others are ready at that moment,
+    however many degrade at once.
+11. Asking about a registration or a channel never waits, dials or changes anything.
+12. A halted stream stays halted, and a halted or stopped one keeps its last counts.
 
 ## Other rules
 - Counts don't expire. Bad reports on both sides of an outage are consecutive, however long it was.
@@ -40,3 +47,7 @@ None.
 - A repeat that's earlier than `stale_after` is a report for the log, so after a short outage it says
   that reports have resumed. It doesn't start that time again.
 - The log names a stream by its `name` and not its endpoint, which may hold a stream key.
+- A hold that ends because its stream is unregistered, or the monitor stops, gets no line in the log.
+- A member stays ready while a poll is under way, however long that takes, and between polls.
+- Two ready members with one name are both counted, and the channel gives that name twice.
+- A channel isn't tied to a monitor. Members from several monitors stand in for one another.
