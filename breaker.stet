@@ -3,17 +3,23 @@
 
 pub module
 
+part registry
+
 import json
 import runs
 import tasks
 import web { Http }
-import ./counts { Counts }
+import ./counts
+import ./members { Heard, Members, Verdict }
 import ./report { Recent, Report }
 
 pub type Fraction = report.Fraction
 pub type RoundTrip = counts.RoundTrip
 pub type Thresholds = counts.Thresholds
 pub type Window = counts.Window
+pub type Counts = counts.Counts
+pub type State = members.State
+pub type Status = members.Status
 pub type Period = Duration where it > 0s
 
 // The most bytes that a report's body may have. Larger ones would hold up other streams' polls.
@@ -65,7 +71,7 @@ pub data Stream {
 }
 
 // A stream that has been registered. Dropping this doesn't stop the polling.
-pub type Registration { run: runs.Run }
+pub type Registration { key: tasks.Notify }
 
 // Runs `body`, which registers the streams. Returns once `body` has returned and every stream has
 // been halted or unregistered. If `body` fails, all polling stops. So it does if the caller is
@@ -81,12 +87,19 @@ pub fn monitor<E>(body: scope fn() fails E) fails E uses tasks {
 
 // Starts to poll a stream's endpoint in the background. Call it at any time inside `monitor`, even
 // from a halt handler. Once the monitor has stopped, the stream is never polled.
-pub fn register(take stream: Stream) -> Registration uses tasks, Log, Endpoints.fetch, Clock {
-  run = runs.start(() => {
-    if wait_to_begin() { watch(stream, start_handler) }
+pub fn register(take stream: Stream) -> Registration
+    uses tasks, Log, Endpoints.fetch, Clock, Registry {
+  key = tasks.Notify.new()
+  _ = runs.start(() => {
+    _entry = enter(key)
+    _on_stop = runs.on_exit(() => stop(key))  // at once, even if a provider is slow to give up
+    tasks.cancel_when(
+      () => if wait_to_begin() { watch(stream, key, start_handler) },
+      () => { _ = key.wait_until(() => is_stopped(key)) },
+    )
   })
 
-  Registration { run }
+  Registration { key }
 }
 
 // Returns false if the stream has been unregistered already, or the monitor has stopped.
@@ -106,28 +119,36 @@ fn refuse_new_streams() { runs.after_each_turn(_ => runs.stop_all()) }
 
 // Stops the polling without halting the stream, as when its broadcast has ended. It does nothing
 // to a stream that's already halted or unregistered.
-pub fn Registration.unregister(self) uses tasks { @run.stop() }
+pub fn Registration.unregister(self) uses tasks, Registry {
+  stop(@key)
+  @key.wake_all()
+}
+
+// The stream's state and its two counts. It may be asked at any time, even outside `monitor`.
+pub fn Registration.status(self) -> Status uses Registry { status(@key) }
 
 // The prover can't count calls in a function that starts a run, so that step is handed in. The
 // exceptions are for a stream that a handler registers, which has a `watch` of its own.
-fn watch(stream: Stream, start: later fn(Stream)) {
+fn watch(stream: Stream, key: tasks.Notify, start: later fn(Stream)) {
   // A stream is watched until it has degraded. It's halted then, only then, and just once.
-  claim halt called or (was_canceled() and not has_degraded(stream)) except [watch]
+  claim halt called or (was_canceled() and (is_too_late() or not has_degraded(stream))) except [
+    watch,
+  ]
   claim before halt(_, _) { has_degraded(stream) and halt never called } except [watch]
 
   // Its endpoint isn't dialed afterward. A handler may dial what it likes.
   claim before Endpoints.fetch(_) { halt never called } except [watch, start]
 
-  if poll_until_degraded(stream) { halt(stream, start) }
+  if poll_until_degraded(stream, key) { halt(stream, start) }
 }
 
 // This and `call_handler` are functions so that claims can name them.
 fn halt(stream: Stream, start: later fn(Stream)) { start(stream) }
 
 // Returns true once the stream has degraded, or false if it's unregistered first.
-fn poll_until_degraded(stream: Stream) -> Bool {
+fn poll_until_degraded(stream: Stream, key: tasks.Notify) -> Bool {
   // It takes a full window of bad reports, and there's no poll after one.
-  claim result == has_degraded(stream)
+  claim result == (has_degraded(stream) and not is_too_late())
   claim before poll(_, _) { not has_degraded(stream) }
   claim before Endpoints.fetch(dialed) { dialed == stream.endpoint and not has_degraded(stream) }
 
@@ -171,18 +192,23 @@ fn poll_until_degraded(stream: Stream) -> Bool {
     invariant was_usable == is_heard(polls_so_far(), stream.stale_after)
     invariant counted_at == last_counted_at(polls_so_far())
 
-    polled = poll(stream.endpoint, stream.timeout) else return false
+    polled = poll(stream.endpoint, stream.timeout, key) else return false
+    var heard: Heard = :repeat
     if polled is :report(latest, arrived) and not latest.repeats(recent) {
       counted.add(latest, stream.thresholds)
       recent.add(latest)
       counted_at = arrived
+      heard = :counted(counted)
     }
 
     problem = polled.problem(counted_at, stream.stale_after)
+    verdict = record(key, if problem is none { heard } else { :nothing }, stream.window)
+    if verdict is :too_late { return false }
+
     log_change(stream.name, was_usable, problem)
     was_usable = problem is none
 
-    if counted.have_reached(stream.window) { return true }
+    if verdict is :halted { return true }
     if not pause(stream.interval) { return false }
   }
 }
@@ -209,8 +235,8 @@ fn call_handler(stream: Stream) { stream.halt() }
 
 type Poll = report(Report, arrived: MonotonicTime) | unusable(LogLine) | stopped(LogLine)
 
-// Returns none if the stream was unregistered meanwhile, even if a report arrived too.
-fn poll(endpoint: Url, timeout: Period) -> Poll? {
+// Returns none if the stream has been unregistered, or it's canceled even as a report arrives.
+fn poll(endpoint: Url, timeout: Period, key: tasks.Notify) -> Poll? {
   // A poll is one dial. Unless it's cut off, it brings a report just if the answer was one.
   claim Endpoints.fetch.calls.size <= 1
   claim if result is some(polled) and polled is not :stopped(_) {
@@ -218,7 +244,10 @@ fn poll(endpoint: Url, timeout: Period) -> Poll? {
   }
 
   // A panic in a provider costs one poll. Otherwise it would leave the stream unwatched.
-  polled: Poll = tasks.isolated(() => fetch_report(endpoint, timeout)) catch tasks.StopReport(e) {
+  polled: Poll? = tasks.isolated(() => {
+    // The cancel that follows `unregister` may still be on its way.
+    if is_stopped(key) { none } else { fetch_report(endpoint, timeout) }
+  }) catch tasks.StopReport(e) {
     :stopped("the poll was stopped: {e}")
   }
 
@@ -352,4 +381,7 @@ spec fn has_degraded(stream: Stream) -> Bool {
   counts.is_degraded(reports_so_far(), stream.thresholds, stream.window)
 }
 
-spec fn was_canceled() -> Bool { poll returned none or pause returned false }
+// Whether the stream was unregistered, or the monitor stopped, before a poll could be recorded.
+spec fn is_too_late() -> Bool { record returned :too_late }
+
+spec fn was_canceled() -> Bool { poll returned none or pause returned false or is_too_late() }

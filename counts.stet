@@ -19,7 +19,7 @@ type Count = Int where it >= 0
 fn Thresholds.round_trip_ms(self) -> F64 { F64(@round_trip.micros()) / 1000.0 }
 
 // Each count goes by its own reading alone.
-pub fn Counts.add(edit self, report: Report, thresholds: Thresholds) {
+internal fn Counts.add(edit self, report: Report, thresholds: Thresholds) {
   claim @loss == if is_lossy(report, thresholds) { old @loss + 1 } else { 0 }
   claim @round_trip == if is_slow(report, thresholds) { old @round_trip + 1 } else { 0 }
 
@@ -27,7 +27,7 @@ pub fn Counts.add(edit self, report: Report, thresholds: Thresholds) {
   @round_trip = if report.round_trip_ms > thresholds.round_trip_ms() { @round_trip + 1 } else { 0 }
 }
 
-pub fn Counts.have_reached(self, window: Window) -> Bool {
+internal fn Counts.have_reached(self, window: Window) -> Bool {
   @loss >= window and @round_trip >= window
 }
 
@@ -49,7 +49,7 @@ pub spec fn is_degraded(reports: [Report], thresholds: Thresholds, window: Int) 
 }
 
 // Whether each count reaches back exactly to the last report that was acceptable in its way.
-pub spec fn Counts.describe(self, reports: [Report], thresholds: Thresholds) -> Bool {
+internal spec fn Counts.describe(self, reports: [Report], thresholds: Thresholds) -> Bool {
   size = reports.size
   @loss <= size
     and @round_trip <= size

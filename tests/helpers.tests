@@ -1,6 +1,6 @@
 // What the tests in this folder share. They see the package as an importer does.
 
-import breaker { Reply, Stream, Thresholds, Window }
+import breaker { Counts, Registration, Reply, State, Status, Stream, Thresholds, Window }
 import sim
 import tasks
 
@@ -47,3 +47,17 @@ pub fn monitor_for(time: Duration, body: scope fn()) -> Bool {
   tasks.limit_waits(time, () => breaker.monitor(body))
   Clock.monotonic() - started < time
 }
+
+pub fn status(state: State, loss: Size, round_trip: Size) -> Status {
+  Status { state, counts: Counts { loss, round_trip } }
+}
+
+// Keeps registrations by name, where handlers and other tasks can find them.
+pub shared port Book = Entries { put, get }
+
+pub data Entries { by_name: Map<Text, Registration> = Map() }
+
+fn Entries.put(edit self, name: Str, registration: Registration) { @by_name[name] = registration }
+fn Entries.get(self, name: Str) -> Registration { @by_name.get(name) else panic("it's registered") }
+
+pub fn status_of(name: Str) -> Status { Book.get(name).status() }

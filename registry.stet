@@ -1,0 +1,58 @@
+// What the streams share, with each other and with whoever asks. It outlasts any monitor.
+
+part of breaker
+
+// A registration's key is its identity, and is woken when it's unregistered.
+port Registry {
+  add(key: tasks.Notify)
+
+  record(key: tasks.Notify, heard: Heard, window: Window) -> Verdict
+    claim result is :too_late
+      or (result is :halted) == (heard is :counted(latest) and latest.have_reached(window))
+
+  stop(key: tasks.Notify)
+  status(key: tasks.Notify) readonly -> Status
+}
+
+default Registry = InMemory.new()
+
+// It's locked so that monitors can run on several cores.
+pub locked type InMemory { members: Members }
+
+pub fn InMemory.new() -> InMemory { InMemory { members: Members.new() } }
+
+pub InMemory is Registry {
+  fn add(edit self, key: tasks.Notify) { @members.add(key) }
+
+  fn record(edit self, key: tasks.Notify, heard: Heard, window: Window) -> Verdict {
+    @members.record(key, heard, window)
+  }
+
+  fn stop(edit self, key: tasks.Notify) { @members.stop(key) }
+  fn status(self, key: tasks.Notify) -> Status { @members.status(key) }
+}
+
+// Each call below is in an `atomic` block, which can't be cut off. A simulation takes a bare call
+// for one that can, and would end the stream's run there.
+
+// A panic in the monitor's body ends its runs without their `on_exit`, but this cleanup still runs.
+unique type Entry { key: tasks.Notify } cleanup stop(key)
+
+fn enter(key: tasks.Notify) -> Entry {
+  atomic Registry { Registry.add(key) }
+  Entry { key }
+}
+
+fn record(key: tasks.Notify, heard: Heard, window: Window) -> Verdict {
+  atomic Registry { Registry.record(key, heard, window) }
+}
+
+fn stop(key: tasks.Notify) {
+  atomic Registry { Registry.stop(key) }
+}
+
+fn status(key: tasks.Notify) -> Status {
+  atomic Registry { Registry.status(key) }
+}
+
+fn is_stopped(key: tasks.Notify) -> Bool { status(key).state is :stopped }
