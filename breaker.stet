@@ -90,6 +90,8 @@ pub fn monitor<E>(body: scope fn() fails E) fails E uses tasks {
 pub fn register(take stream: Stream) -> Registration
     uses tasks, Log, Endpoints.fetch, Clock, Registry {
   key = tasks.Notify.new()
+  if is_monitor_stopped() { return Registration { key } }
+
   _ = runs.start(() => {
     _entry = enter(key)
     _on_stop = runs.on_exit(() => stop(key))  // at once, even if a provider is slow to give up
@@ -227,7 +229,10 @@ fn start_handler(stream: Stream) {
     })
 
     // Only the monitor's stop ends this wait early. The handler's own run can't hear of that.
-    handler.wait() catch runs.Stopped(_) { refuse_new_streams() }
+    handler.wait() catch runs.Stopped(_) {
+      note_late(handler)
+      refuse_new_streams()
+    }
   })
 }
 

@@ -12,12 +12,16 @@ port Registry {
 
   stop(key: tasks.Notify)
   status(key: tasks.Notify) readonly -> Status
+
+  // A handler is late if it was still at work when its monitor stopped.
+  note_late(run_number: Int)
+  is_late(run_number: Int) readonly -> Bool
 }
 
 default Registry = InMemory.new()
 
 // It's locked so that monitors can run on several cores.
-pub locked type InMemory { members: Members }
+pub locked type InMemory { members: Members, late_runs: Set<Int> = Set() }
 
 pub fn InMemory.new() -> InMemory { InMemory { members: Members.new() } }
 
@@ -30,6 +34,8 @@ pub InMemory is Registry {
 
   fn stop(edit self, key: tasks.Notify) { @members.stop(key) }
   fn status(self, key: tasks.Notify) -> Status { @members.status(key) }
+  fn note_late(edit self, run_number: Int) { @late_runs.add(run_number) }
+  fn is_late(self, run_number: Int) -> Bool { @late_runs.has(run_number) }
 }
 
 // Each call below is in an `atomic` block, which can't be cut off. A simulation takes a bare call
@@ -56,3 +62,13 @@ fn status(key: tasks.Notify) -> Status {
 }
 
 fn is_stopped(key: tasks.Notify) -> Bool { status(key).state is :stopped }
+
+fn note_late(handler: runs.Run) {
+  atomic Registry { Registry.note_late(handler.number) }
+}
+
+// Whether the caller is a handler whose monitor has stopped.
+fn is_monitor_stopped() -> Bool {
+  run = runs.current() else return false
+  atomic Registry { Registry.is_late(run.number) }
+}

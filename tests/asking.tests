@@ -111,3 +111,39 @@ test "a stream is stopped with the monitor, even while its provider is still at 
 
   expect status_of("a") == status(:stopped, 1, 1)
 }
+
+// Tells the player the state of a stream that it has only just registered.
+fn register_and_ask() {
+  Player.halt(breaker.register(stream("fallback", 1)).status().state.name)
+}
+
+fn fall_back_after(time: Duration, place: Str) {
+  _ = tasks.sleep(time)
+  match place {
+    "in a task" => tasks.each_index(1, _ => register_and_ask())
+    "isolated" => tasks.isolated(register_and_ask) catch _ {}
+    else => register_and_ask()
+  }
+}
+
+test "a stream that a handler registers after the monitor has stopped is stopped from the start" {
+  (delay, state) = each((1s, "watching"), (3s, "stopped"))
+  place = each("directly", "in a task", "isolated")
+  Endpoints.script(endpoint("a"), [bad])
+  _ = monitor_for(2s, () => {
+    _ = breaker.register(Stream { ..stream("a", 1), halt: () => fall_back_after(delay, place) })
+  })
+
+  expect Player.halted == [state]
+}
+
+test "one monitor's stop doesn't refuse the streams of the next one's handlers" {
+  Endpoints.script(endpoint("a"), [bad, bad])
+  for delay in [3s, 1s] {
+    _ = monitor_for(2s, () => {
+      _ = breaker.register(Stream { ..stream("a", 1), halt: () => fall_back_after(delay, "") })
+    })
+  }
+
+  expect Player.halted == ["stopped", "watching"]
+}
