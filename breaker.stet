@@ -22,6 +22,9 @@ pub type State = members.State
 pub type Status = members.Status
 pub type Period = Duration where it > 0s
 
+// How many other members of a channel have to be ready before one is halted.
+pub type Needs = Int where it >= 1
+
 // The most bytes that a report's body may have. Larger ones would hold up other streams' polls.
 const max_body = 262_144
 
@@ -70,6 +73,18 @@ pub data Stream {
   stale_after: Period = 30s,  // how long it may go without a new report before repeats are logged
 }
 
+// A group of streams that stand in for one another. Its copies are all the same channel.
+pub type Channel { key: tasks.Notify, pub readonly name: Text, pub readonly needs: Needs }
+
+// Makes a channel that's separate from every other, whatever its name, which is for the log. It may
+// be called outside `monitor`.
+pub fn Channel.new(name: Str, needs: Needs = 1) -> Channel uses tasks {
+  Channel { key: tasks.Notify.new(), name, needs }
+}
+
+// The names of its ready members, in the order of their registration.
+pub fn Channel.ready(self) -> List<Text> uses Registry { ready_names(@key) }
+
 // A stream that has been registered. Dropping this doesn't stop the polling.
 pub type Registration { key: tasks.Notify }
 
@@ -87,13 +102,13 @@ pub fn monitor<E>(body: scope fn() fails E) fails E uses tasks {
 
 // Starts to poll a stream's endpoint in the background. Call it at any time inside `monitor`, even
 // from a halt handler. Once the monitor has stopped, the stream is never polled.
-pub fn register(take stream: Stream) -> Registration
+pub fn register(take stream: Stream, take channel: Channel? = none) -> Registration
     uses tasks, Log, Endpoints.fetch, Clock, Registry {
   key = tasks.Notify.new()
   if is_monitor_stopped() { return Registration { key } }
 
   _ = runs.start(() => {
-    _entry = enter(key)
+    _entry = enter(key, stream.name, channel?.key)
     _on_stop = runs.on_exit(() => stop(key))  // at once, even if a provider is slow to give up
     tasks.cancel_when(
       () => if wait_to_begin() { watch(stream, key, start_handler) },

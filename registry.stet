@@ -4,7 +4,7 @@ part of breaker
 
 // A registration's key is its identity, and is woken when it's unregistered.
 port Registry {
-  add(key: tasks.Notify)
+  add(key: tasks.Notify, name: Str, channel: tasks.Notify?)
 
   record(key: tasks.Notify, heard: Heard, window: Window) -> Verdict
     claim result is :too_late
@@ -12,6 +12,7 @@ port Registry {
 
   stop(key: tasks.Notify)
   status(key: tasks.Notify) readonly -> Status
+  ready_names(channel: tasks.Notify) readonly -> List<Text>
 
   // A handler is late if it was still at work when its monitor stopped.
   note_late(run_number: Int)
@@ -26,7 +27,9 @@ pub locked type InMemory { members: Members, late_runs: Set<Int> = Set() }
 pub fn InMemory.new() -> InMemory { InMemory { members: Members.new() } }
 
 pub InMemory is Registry {
-  fn add(edit self, key: tasks.Notify) { @members.add(key) }
+  fn add(edit self, key: tasks.Notify, name: Str, channel: tasks.Notify?) {
+    @members.add(key, name, channel)
+  }
 
   fn record(edit self, key: tasks.Notify, heard: Heard, window: Window) -> Verdict {
     @members.record(key, heard, window)
@@ -34,6 +37,7 @@ pub InMemory is Registry {
 
   fn stop(edit self, key: tasks.Notify) { @members.stop(key) }
   fn status(self, key: tasks.Notify) -> Status { @members.status(key) }
+  fn ready_names(self, channel: tasks.Notify) -> List<Text> { @members.ready_names(channel) }
   fn note_late(edit self, run_number: Int) { @late_runs.add(run_number) }
   fn is_late(self, run_number: Int) -> Bool { @late_runs.has(run_number) }
 }
@@ -44,8 +48,8 @@ pub InMemory is Registry {
 // A panic in the monitor's body ends its runs without their `on_exit`, but this cleanup still runs.
 unique type Entry { key: tasks.Notify } cleanup stop(key)
 
-fn enter(key: tasks.Notify) -> Entry {
-  atomic Registry { Registry.add(key) }
+fn enter(key: tasks.Notify, name: Str, channel: tasks.Notify?) -> Entry {
+  atomic Registry { Registry.add(key, name, channel) }
   Entry { key }
 }
 
@@ -62,6 +66,10 @@ fn status(key: tasks.Notify) -> Status {
 }
 
 fn is_stopped(key: tasks.Notify) -> Bool { status(key).state is :stopped }
+
+fn ready_names(channel: tasks.Notify) -> List<Text> {
+  atomic Registry { Registry.ready_names(channel) }
+}
 
 fn note_late(handler: runs.Run) {
   atomic Registry { Registry.note_late(handler.number) }
