@@ -1,5 +1,6 @@
 // Halts a media stream once its loss and its round-trip time have both stayed excessive for a full
-// window of reports. Call `register` for each stream, inside `monitor`.
+// window of reports. Call `register` for each stream, inside `monitor`. A stream in a channel is
+// held instead, for as long as its viewers would have nowhere to go.
 
 pub module
 
@@ -101,7 +102,8 @@ pub fn monitor<E>(body: scope fn() fails E) fails E uses tasks {
 }
 
 // Starts to poll a stream's endpoint in the background. Call it at any time inside `monitor`, even
-// from a halt handler. Once the monitor has stopped, the stream is never polled.
+// from a halt handler. Once the monitor has stopped, the stream is never polled. In a channel, it's
+// halted only while enough of the other members are ready.
 pub fn register(take stream: Stream, take channel: Channel? = none) -> Registration
     uses tasks, Log, Endpoints.fetch, Clock, Registry {
   key = tasks.Notify.new()
@@ -111,7 +113,7 @@ pub fn register(take stream: Stream, take channel: Channel? = none) -> Registrat
     _entry = enter(key, stream.name, channel?.key)
     _on_stop = runs.on_exit(() => stop(key))  // at once, even if a provider is slow to give up
     tasks.cancel_when(
-      () => if wait_to_begin() { watch(stream, key, start_handler) },
+      () => if wait_to_begin() { watch(stream, channel, key, start_handler) },
       () => { _ = key.wait_until(() => is_stopped(key)) },
     )
   })
@@ -146,28 +148,29 @@ pub fn Registration.status(self) -> Status uses Registry { status(@key) }
 
 // The prover can't count calls in a function that starts a run, so that step is handed in. The
 // exceptions are for a stream that a handler registers, which has a `watch` of its own.
-fn watch(stream: Stream, key: tasks.Notify, start: later fn(Stream)) {
-  // A stream is watched until it has degraded. It's halted then, only then, and just once.
-  claim halt called or (was_canceled() and (is_too_late() or not has_degraded(stream))) except [
-    watch,
-  ]
+fn watch(stream: Stream, channel: Channel?, key: tasks.Notify, start: later fn(Stream)) {
+  // A stream is watched until the registry halts it. With no channel, that's once it has degraded.
+  // Its handler is started then, only then, and just once.
+  claim halt called or (was_canceled() and not is_due(stream, channel)) except [watch]
   claim before halt(_, _) { has_degraded(stream) and halt never called } except [watch]
+  claim before halt(_, _) { is_halted() } except [watch]
 
   // Its endpoint isn't dialed afterward. A handler may dial what it likes.
   claim before Endpoints.fetch(_) { halt never called } except [watch, start]
 
-  if poll_until_degraded(stream, key) { halt(stream, start) }
+  if poll_until_halted(stream, channel, key) { halt(stream, start) }
 }
 
 // This and `call_handler` are functions so that claims can name them.
 fn halt(stream: Stream, start: later fn(Stream)) { start(stream) }
 
-// Returns true once the stream has degraded, or false if it's unregistered first.
-fn poll_until_degraded(stream: Stream, key: tasks.Notify) -> Bool {
-  // It takes a full window of bad reports, and there's no poll after one.
-  claim result == (has_degraded(stream) and not is_too_late())
-  claim before poll(_, _) { not has_degraded(stream) }
-  claim before Endpoints.fetch(dialed) { dialed == stream.endpoint and not has_degraded(stream) }
+// Returns true once the stream is halted, or false if it's unregistered first.
+fn poll_until_halted(stream: Stream, channel: Channel?, key: tasks.Notify) -> Bool {
+  // It takes a full window of bad reports, and there's no poll after the one that halts it.
+  claim result == is_due(stream, channel)
+  claim if result { has_degraded(stream) and is_halted() }
+  claim before poll(_, _) { not is_due(stream, channel) }
+  claim before Endpoints.fetch(dialed) { dialed == stream.endpoint and not is_due(stream, channel) }
 
   // Just those reports are counted, each once and in order, so a repeat changes neither count.
   claim before Counts.add(_, added, _) {
@@ -194,7 +197,7 @@ fn poll_until_degraded(stream: Stream, key: tasks.Notify) -> Bool {
       and (problem is none) == is_heard(polls, stream.stale_after)
   }
 
-  claim never uses Log except [log_change, poll]
+  claim never uses Log except [log_change, log_hold, poll]
   claim before pause(_) { log_change.calls.size == poll.calls.size }
   claim if result { log_change.calls.size == poll.calls.size }
 
@@ -202,7 +205,8 @@ fn poll_until_degraded(stream: Stream, key: tasks.Notify) -> Bool {
   var counted_at = MonotonicTime.distant_past()
   loop {
     invariant counted.describe(reports_so_far(), stream.thresholds)
-    invariant not counted.have_reached(stream.window)
+    invariant channel is not none or not counted.have_reached(stream.window)
+    invariant not is_halted() and not is_too_late()
     invariant Counts.add.calls.size == reports_so_far().size
     invariant identical(recent.reports, reports_so_far()[max(0, reports_so_far().size - 64)..])
     invariant log_change.calls.size == poll.calls.size
@@ -219,13 +223,15 @@ fn poll_until_degraded(stream: Stream, key: tasks.Notify) -> Bool {
     }
 
     problem = polled.problem(counted_at, stream.stale_after)
-    verdict = record(key, if problem is none { heard } else { :nothing }, stream.window)
+    if problem is not none { heard = :nothing }
+    verdict = record(key, heard, stream.window, channel?.needs else 0)
     if verdict is :too_late { return false }
 
     log_change(stream.name, was_usable, problem)
     was_usable = problem is none
 
-    if verdict is :halted { return true }
+    if channel is some(group) { log_hold(stream.name, group, verdict) }
+    if verdict is :halted(_) { return true }
     if not pause(stream.interval) { return false }
   }
 }
@@ -308,6 +314,17 @@ fn log_change(name: Str, was_usable: Bool, problem: LogLine?) {
   match problem {
     some(reason) => if was_usable { Log.line("breaker: no reports for {name}: {reason}") }
     none => if not was_usable { Log.line("breaker: reports for {name} have resumed") }
+  }
+}
+
+fn log_hold(name: Str, channel: Channel, verdict: Verdict) {
+  match verdict {
+    :held(ready) => Log.line(
+      "breaker: holding {name}: {channel.name} has {ready} ready and needs {channel.needs}"
+    )
+    :improved => Log.line("breaker: no longer holding {name}: it has improved")
+    :halted(was_held) => if was_held { Log.line("breaker: no longer holding {name}: it's halted") }
+    :unchanged | :too_late => {}
   }
 }
 
@@ -399,6 +416,13 @@ spec fn reports_so_far() -> [Report] { distinct_reports(polls_so_far()) }
 
 spec fn has_degraded(stream: Stream) -> Bool {
   counts.is_degraded(reports_so_far(), stream.thresholds, stream.window)
+}
+
+spec fn is_halted() -> Bool { record returned :halted(_) }
+
+// Whether its handler should be started. With no channel, that takes only a full bad window.
+spec fn is_due(stream: Stream, channel: Channel?) -> Bool {
+  is_halted() or (channel is none and has_degraded(stream) and not is_too_late())
 }
 
 // Whether the stream was unregistered, or the monitor stopped, before a poll could be recorded.

@@ -7,14 +7,19 @@ must only panic explicitly
 import tasks { Notify }
 import ./counts { Counts, Window }
 
-pub type State = watching | halted | stopped
+pub type State = watching | held | halted | stopped
 pub data Status { state: State, counts: Counts }
 
 // What a finished poll brought: a new report, which left these counts, a repeat, or no report.
 pub type Heard = counted(Counts) | repeat | nothing
 
-// What that did to its stream. With `too_late`, the stream was halted or stopped already.
-pub type Verdict = unchanged | halted | too_late
+// What that did to its stream's state.
+pub type Verdict =
+  | unchanged
+  | held(ready: Size)  // A hold began, with only this many others ready.
+  | improved           // A hold ended.
+  | halted(was_held: Bool)
+  | too_late  // The stream was halted or stopped already.
 
 // A registration that's still being polled.
 data Member {
@@ -23,6 +28,7 @@ data Member {
   order: Int,
   counts: Counts = Counts {},
   has_report: Bool = false,  // whether its last finished poll brought one
+  is_held: Bool = false,
 }
 
 fn Member.is_ready(self) -> Bool { @has_report and not @counts.have_reached(1) }
@@ -48,7 +54,7 @@ pub fn Members.add(edit self, key: Notify, name: Str, channel: Notify?) {
 
 pub fn Members.status(self, key: Notify) -> Status {
   member = @live.get(key) else return @ended.get(key) else stopped_while_healthy
-  Status { state: :watching, counts: member.counts }
+  Status { state: if member.is_held { :held } else { :watching }, counts: member.counts }
 }
 
 pub fn Members.ready_names(self, channel: Notify) -> List<Text> {
@@ -62,15 +68,40 @@ pub fn Members.ready_names(self, channel: Notify) -> List<Text> {
   found.map(((_, name)) => name)
 }
 
-pub fn Members.record(edit self, key: Notify, heard: Heard, window: Window) -> Verdict {
+fn Members.ready_count(self, channel: Notify?) -> Size {
+  some(channel_key) = channel else return 0
+  @ready.get(channel_key)?.size else 0
+}
+
+// Takes in a poll and decides in one step, so that two members can't each count on the other.
+// `needs` is 0 for a stream with no channel.
+pub fn Members.record(
+  edit self,
+  key: Notify,
+  heard: Heard,
+  window: Window,
+  needs: Size,
+) -> Verdict {
   edit member = @live.get(key) else return :too_late
   member.has_report = heard is not :nothing
   if heard is :counted(latest) { member.counts = latest }
   set_ready(edit @ready, member.channel, key, member.is_ready())
+  if heard is not :counted(_) { return :unchanged }
 
-  if heard is not :counted(_) or not member.counts.have_reached(window) { return :unchanged }
+  was_held = member.is_held
+  member.is_held = member.counts.have_reached(window)
+  if not member.is_held {
+    return if was_held { :improved } else { :unchanged }
+  }
+
+  // Its own report was bad, so it isn't one of these.
+  others = @ready_count(member.channel)
+  if others < needs {
+    return if was_held { :unchanged } else { :held(others) }
+  }
+
   @end(key, :halted)
-  :halted
+  :halted(was_held)
 }
 
 pub fn Members.stop(edit self, key: Notify) { @end(key, :stopped) }
@@ -90,4 +121,8 @@ fn set_ready(edit ready: Map<Notify, Set<Notify>>, channel: Notify?, key: Notify
     keys.swap_remove(key)
     if keys.is_empty() { ready.swap_remove(channel_key) }
   }
+}
+
+internal spec fn Heard.fills(self, window: Int) -> Bool {
+  self is :counted(latest) and latest.loss >= window and latest.round_trip >= window
 }

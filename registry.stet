@@ -6,9 +6,9 @@ part of breaker
 port Registry {
   add(key: tasks.Notify, name: Str, channel: tasks.Notify?)
 
-  record(key: tasks.Notify, heard: Heard, window: Window) -> Verdict
-    claim result is :too_late
-      or (result is :halted) == (heard is :counted(latest) and latest.have_reached(window))
+  record(key: tasks.Notify, heard: Heard, window: Window, needs: Size) -> Verdict
+    claim if result is :halted(_) { heard.fills(window) }
+    claim if needs == 0 and heard.fills(window) { result is :halted(_) | :too_late }
 
   stop(key: tasks.Notify)
   status(key: tasks.Notify) readonly -> Status
@@ -31,8 +31,8 @@ pub InMemory is Registry {
     @members.add(key, name, channel)
   }
 
-  fn record(edit self, key: tasks.Notify, heard: Heard, window: Window) -> Verdict {
-    @members.record(key, heard, window)
+  fn record(edit self, key: tasks.Notify, heard: Heard, window: Window, needs: Size) -> Verdict {
+    @members.record(key, heard, window, needs)
   }
 
   fn stop(edit self, key: tasks.Notify) { @members.stop(key) }
@@ -53,8 +53,8 @@ fn enter(key: tasks.Notify, name: Str, channel: tasks.Notify?) -> Entry {
   Entry { key }
 }
 
-fn record(key: tasks.Notify, heard: Heard, window: Window) -> Verdict {
-  atomic Registry { Registry.record(key, heard, window) }
+fn record(key: tasks.Notify, heard: Heard, window: Window, needs: Size) -> Verdict {
+  atomic Registry { Registry.record(key, heard, window, needs) }
 }
 
 fn stop(key: tasks.Notify) {

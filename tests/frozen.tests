@@ -3,15 +3,7 @@
 import breaker { Endpoints, Reply, Stream }
 import tasks
 import ./helpers {
-  FakePlayer, Player, bad_numbered, endpoint, good, good_numbered, monitor_for, stream,
-}
-
-// Keeps each line with the time since the test began.
-shared data TimedLog { started: MonotonicTime, lines: List<(Duration, Text)> = [] }
-
-TimedLog is Log {
-  fn line(edit self, line: LogLine) { @lines.push((Clock.monotonic() - @started, "{line}")) }
-  forward record, is_enabled
+  FakePlayer, Player, TimedLog, bad_numbered, endpoint, good, good_numbered, monitor_for, stream,
 }
 
 with breaker

@@ -61,3 +61,11 @@ fn Entries.put(edit self, name: Str, registration: Registration) { @by_name[name
 fn Entries.get(self, name: Str) -> Registration { @by_name.get(name) else panic("it's registered") }
 
 pub fn status_of(name: Str) -> Status { Book.get(name).status() }
+
+// Keeps each line with the time since the test began.
+pub shared data TimedLog { started: MonotonicTime, lines: List<(Duration, Text)> = [] }
+
+pub TimedLog is Log {
+  fn line(edit self, line: LogLine) { @lines.push((Clock.monotonic() - @started, "{line}")) }
+  forward record, is_enabled
+}
