@@ -11,7 +11,7 @@ import runs
 import tasks
 import web { Http }
 import ./counts
-import ./members { Heard, Members, Verdict }
+import ./members { Heard, Members, Quorum, Verdict }
 import ./report { Recent, Report }
 
 pub type Fraction = report.Fraction
@@ -197,6 +197,34 @@ fn poll_until_halted(stream: Stream, channel: Channel?, key: tasks.Notify) -> Bo
       and (problem is none) == is_heard(polls, stream.stale_after)
   }
 
+  // So is the registry, along with the counts that a new report left, and this stream's own
+  // settings.
+  claim before record(recorded, heard, window, needs) {
+    recorded == key
+      and window == stream.window
+      and needs == (channel?.needs else 0)
+      and is_latest_poll(heard, stream)
+  }
+
+  claim before pause(_) { record.calls.size == poll.calls.size }
+
+  // Each verdict on a member is logged, after any line that its reports have resumed.
+  claim before log_hold(name, group, verdict) {
+    name == stream.name
+      and group == channel
+      and last record returned recorded
+      and recorded == verdict
+      and log_change.calls.size == poll.calls.size
+  }
+
+  claim before pause(_) {
+    log_hold.calls.size == if channel is none { 0 } else { poll.calls.size }
+  }
+
+  claim if result {
+    log_hold.calls.size == if channel is none { 0 } else { poll.calls.size }
+  }
+
   claim never uses Log except [log_change, log_hold, poll]
   claim before pause(_) { log_change.calls.size == poll.calls.size }
   claim if result { log_change.calls.size == poll.calls.size }
@@ -209,7 +237,8 @@ fn poll_until_halted(stream: Stream, channel: Channel?, key: tasks.Notify) -> Bo
     invariant not is_halted() and not is_too_late()
     invariant Counts.add.calls.size == reports_so_far().size
     invariant identical(recent.reports, reports_so_far()[max(0, reports_so_far().size - 64)..])
-    invariant log_change.calls.size == poll.calls.size
+    invariant log_change.calls.size == poll.calls.size and record.calls.size == poll.calls.size
+    invariant log_hold.calls.size == if channel is none { 0 } else { poll.calls.size }
     invariant was_usable == is_heard(polls_so_far(), stream.stale_after)
     invariant counted_at == last_counted_at(polls_so_far())
 
@@ -318,6 +347,8 @@ fn log_change(name: Str, was_usable: Bool, problem: LogLine?) {
 }
 
 fn log_hold(name: Str, channel: Channel, verdict: Verdict) {
+  claim Log.line.calls.size == if verdict is :held(_) | :improved | :halted(true) { 1 } else { 0 }
+
   match verdict {
     :held(ready) => Log.line(
       "breaker: holding {name}: {channel.name} has {ready} ready and needs {channel.needs}"
@@ -408,6 +439,17 @@ spec fn is_heard(polls: [Poll?], stale_after: Duration) -> Bool {
   some(:report(found, arrived)) = latest else return false
   not is_repeat(found, distinct_reports(earlier))
     or arrived - last_counted_at(earlier) < stale_after
+}
+
+// Whether this says what the latest poll brought. A repeat always follows a counted report.
+spec fn is_latest_poll(heard: Heard, stream: Stream) -> Bool {
+  polls = polls_so_far()
+  is_new = reports_so_far().size > distinct_reports(polls[..polls.size - 1]).size
+  match heard {
+    :counted(latest) => is_new and latest.describe(reports_so_far(), stream.thresholds)
+    :repeat => not is_new and is_heard(polls, stream.stale_after) and reports_so_far().size > 0
+    :nothing => not is_new and not is_heard(polls, stream.stale_after)
+  }
 }
 
 spec fn polls_so_far() -> [Poll?] { poll.calls.map(call => call.result else none) }

@@ -21,6 +21,9 @@ pub type Verdict =
   | halted(was_held: Bool)
   | too_late  // The stream was halted or stopped already.
 
+// How many others have to be ready before a stream is halted. With no channel, it's 0.
+pub type Quorum = Int where it >= 0
+
 // A registration that's still being polled.
 data Member {
   name: Text,
@@ -41,12 +44,36 @@ pub type Members {
   ended: Map<Notify, Status> = Map(),
   added: Int = 0,
 }
+  // `ready` has just the ready members of each channel, and nothing is kept of a channel with none.
+  claim every channel: Notify, key: Notify {
+    is_listed(@ready, channel, key)
+      == (@live.get(key) is some(member) and is_ready_in(member, channel))
+  }
+
+  claim every channel: Notify { listed_count(@ready, channel) == count_ready(@live, channel) }
+  claim every _, keys in @ready { keys.size > 0 }
+
+  // A registration that has ended isn't live.
+  claim every key, status in @ended { status.state is :halted | :stopped and not @live.has(key) }
 
 const stopped_while_healthy = Status { state: :stopped, counts: Counts {} }
 
 pub fn Members.new() -> Members { Members {} }
 
 pub fn Members.add(edit self, key: Notify, name: Str, channel: Notify?) {
+  // It's watched from zero, comes after all the others, and isn't ready yet.
+  claim @live.get(key) == Member {
+    name,
+    channel,
+    order: old @added,
+    counts: Counts { loss: 0, round_trip: 0 },
+    has_report: false,
+    is_held: false,
+  }
+
+  claim @added > old @added
+  claim are_others_unchanged(old self, self, key)
+
   if @live.has(key) or @ended.has(key) { panic("each registration has a new key") }
   @live[key] = Member { name, channel, order: @added }
   @added += 1
@@ -58,12 +85,13 @@ pub fn Members.status(self, key: Notify) -> Status {
 }
 
 pub fn Members.ready_names(self, channel: Notify) -> List<Text> {
-  keys = @ready.get(channel) else return []
-  var found = keys.map(key => {
-    member = @live.get(key) else panic("a ready member is live")
-    (member.order, member.name)
-  })
+  claim result.size == count_ready(@live, channel)
+  claim every name in result {
+    any _, member in @live { member.name == name and is_ready_in(member, channel) }
+  }
 
+  keys = @ready.get(channel) else return []
+  var found = keys.map(key => (@live[key].order, @live[key].name))
   found.sort_by_int(((order, _)) => order)
   found.map(((_, name)) => name)
 }
@@ -74,14 +102,47 @@ fn Members.ready_count(self, channel: Notify?) -> Size {
 }
 
 // Takes in a poll and decides in one step, so that two members can't each count on the other.
-// `needs` is 0 for a stream with no channel.
 pub fn Members.record(
   edit self,
   key: Notify,
   heard: Heard,
   window: Window,
-  needs: Size,
+  needs: Quorum,
 ) -> Verdict {
+  spec was = (old self).status(key)
+  spec backups = others_ready(old @live, key)
+
+  // No stream is halted unless enough of the others are ready, and they're still ready afterward.
+  claim if result is :halted(_) { backups >= needs }
+  claim are_others_unchanged(old self, self, key)
+
+  // It's halted, or else held, just when its own counted report leaves a full bad window.
+  claim if was.state is :halted | :stopped {
+    identical(self, old self)
+  } else if heard is :counted(latest) {
+    state: State = if not heard.fills(window) {
+      :watching
+    } else if backups >= needs {
+      :halted
+    } else {
+      :held
+    }
+
+    @status(key) == Status { state, counts: latest }
+  } else {
+    @status(key) == was
+  }
+
+  claim result.is_true_to(was.state, @status(key).state, backups)
+
+  // It stays in its channel, where this poll decides whether it has a report.
+  claim if @live.get(key) is some(member) {
+    (old @live).get(key) is some(earlier)
+      and (member.name, member.channel, member.order)
+        == (earlier.name, earlier.channel, earlier.order)
+      and member.has_report == (heard is :counted(_) | :repeat)
+  }
+
   edit member = @live.get(key) else return :too_late
   member.has_report = heard is not :nothing
   if heard is :counted(latest) { member.counts = latest }
@@ -104,9 +165,25 @@ pub fn Members.record(
   :halted(was_held)
 }
 
-pub fn Members.stop(edit self, key: Notify) { @end(key, :stopped) }
+pub fn Members.stop(edit self, key: Notify) {
+  // A halted stream stays halted, and either way it keeps its counts.
+  spec was = (old self).status(key)
+
+  claim @status(key).counts == was.counts
+  claim if was.state is :halted {
+    @status(key).state is :halted
+  } else {
+    @status(key).state is :stopped
+  }
+
+  claim are_others_unchanged(old self, self, key)
+
+  @end(key, :stopped)
+}
 
 fn Members.end(edit self, key: Notify, state: State) {
+  proved require state is :halted | :stopped
+
   member = @live.swap_remove(key) else return
   set_ready(edit @ready, member.channel, key, false)
   status = Status { state, counts: member.counts }
@@ -120,6 +197,55 @@ fn set_ready(edit ready: Map<Notify, Set<Notify>>, channel: Notify?, key: Notify
   } else if edit ready.get(channel_key) is some(keys) {
     keys.swap_remove(key)
     if keys.is_empty() { ready.swap_remove(channel_key) }
+  }
+}
+
+// The rest is the rules in their own words, for the claims.
+
+// Only a live member can be ready. Both counts are above zero just if its last counted report was
+// bad in both ways.
+spec fn is_ready_in(member: Member, channel: Notify) -> Bool {
+  member.channel == channel
+    and member.has_report
+    and (member.counts.loss == 0 or member.counts.round_trip == 0)
+}
+
+spec fn count_ready(live: Map<Notify, Member>, channel: Notify) -> Int {
+  live.values().count(member => is_ready_in(member, channel))
+}
+
+// How many members of this one's channel are ready, not counting itself.
+spec fn others_ready(live: Map<Notify, Member>, key: Notify) -> Int {
+  member = live.get(key) else return 0
+  channel = member.channel else return 0
+  count_ready(live, channel) - if is_ready_in(member, channel) { 1 } else { 0 }
+}
+
+spec fn is_listed(ready: Map<Notify, Set<Notify>>, channel: Notify, key: Notify) -> Bool {
+  ready.get(channel) is some(keys) and keys.has(key)
+}
+
+spec fn listed_count(ready: Map<Notify, Set<Notify>>, channel: Notify) -> Int {
+  ready.get(channel)?.size else 0
+}
+
+spec fn are_others_unchanged(earlier: Members, later: Members, key: Notify) -> Bool {
+  every other: Notify {
+    other == key
+      or (later.live.get(other) == earlier.live.get(other)
+        and later.ended.get(other) == earlier.ended.get(other))
+  }
+}
+
+// The log and the handler go by the verdict, so it has to say how the state changed.
+spec fn Verdict.is_true_to(self, was: State, now: State, backups: Int) -> Bool {
+  match self {
+    :unchanged => now == was and now is :watching | :held
+    :held(ready) => was is :watching and now is :held and ready == backups
+    :improved => was is :held and now is :watching
+    :halted(false) => was is :watching and now is :halted
+    :halted(true) => was is :held and now is :halted
+    :too_late => was is :halted | :stopped
   }
 }
 

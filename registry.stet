@@ -6,7 +6,7 @@ part of breaker
 port Registry {
   add(key: tasks.Notify, name: Str, channel: tasks.Notify?)
 
-  record(key: tasks.Notify, heard: Heard, window: Window, needs: Size) -> Verdict
+  record(key: tasks.Notify, heard: Heard, window: Window, needs: Quorum) -> Verdict
     claim if result is :halted(_) { heard.fills(window) }
     claim if needs == 0 and heard.fills(window) { result is :halted(_) | :too_late }
 
@@ -31,7 +31,7 @@ pub InMemory is Registry {
     @members.add(key, name, channel)
   }
 
-  fn record(edit self, key: tasks.Notify, heard: Heard, window: Window, needs: Size) -> Verdict {
+  fn record(edit self, key: tasks.Notify, heard: Heard, window: Window, needs: Quorum) -> Verdict {
     @members.record(key, heard, window, needs)
   }
 
@@ -53,7 +53,7 @@ fn enter(key: tasks.Notify, name: Str, channel: tasks.Notify?) -> Entry {
   Entry { key }
 }
 
-fn record(key: tasks.Notify, heard: Heard, window: Window, needs: Size) -> Verdict {
+fn record(key: tasks.Notify, heard: Heard, window: Window, needs: Quorum) -> Verdict {
   atomic Registry { Registry.record(key, heard, window, needs) }
 }
 

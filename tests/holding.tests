@@ -202,3 +202,10 @@ test "a handler can add a member, for which a held stream is then halted" {
 
   expect Log.lines.last() == (4s, handled(5, "spare"))
 }
+
+test "a channel may need more members than it could ever have" {
+  script("main", [(20, bad)])
+  most = Int.max_value()
+  _ = monitor_for(5s, () => join(Channel("news", most), "main"))
+  expect Log.lines == [(2s, "breaker: holding main: news has 0 ready and needs {most}")]
+}
