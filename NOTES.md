@@ -1,7 +1,10 @@
 # Notes
 
 ## Open questions
-None.
+- Today's importers are to need no change, but a registration has to answer after its monitor has
+  returned, which takes a port. So an importer needs one edit if it registers or unregisters in a
+  function with a `uses` list, or in an export: it has to list or provide `breaker.Registry`. No other
+  importer does. Is that acceptable? I found no way to have both.
 
 ## What must always hold
 1. My stream is halted only when its latest full window of counted reports were all bad in both loss
@@ -39,7 +42,8 @@ None.
 - A handler doesn't begin once its stream is unregistered. One that has begun isn't interrupted by
   that, and has 5 s to finish if the monitor is canceled or fails. A panic in the monitor's body ends
   it at once.
-- A stream that a handler registers after the monitor has stopped is never polled.
+- A stream that a handler registers after the monitor has stopped is stopped from the start, and is
+  never polled.
 - A panic in a handler ends only that handler, which isn't run again. A panic in a poll counts as an
   unreachable endpoint, and the polling goes on.
 - A gap in the reports gets one line, with its first reason. So there's no second line if an endpoint

@@ -2,7 +2,8 @@
 
 A circuit breaker for media streams, as a Stet package. It polls each stream's report endpoint, and
 calls the stream's halt handler once loss and round-trip time have both been excessive for a full
-window of reports in a row. One bad moment doesn't stop a stream.
+window of reports in a row. One bad moment doesn't stop a stream. Nor is a stream in a
+[channel](#channels) halted while its viewers have nowhere to go.
 
 ```stet
 import live/breaker
@@ -29,6 +30,14 @@ limits still hold it, so list your relays there, as in `may connect to 127.0.0.1
 | `monitor(body)` | Runs `body`, and returns once that has returned and every stream is halted or unregistered. A failure in `body` stops all polling. So does a cancel, once `body` has returned. |
 | `register(stream)` | Starts polling at once, in the background. Call it at any time inside `monitor`, even from a handler. |
 | `registration.unregister()` | Stops polling a stream without halting it. `register` returns the registration. |
+| `Channel(name, needs)` | Makes a channel, inside `monitor` or outside it. `needs` is at least 1, and 1 unless given. |
+| `register(stream, channel)` | Registers a stream as a member of that channel. |
+| `registration.status()` | Gives its `state`, which is `:watching`, `:held`, `:halted` or `:stopped`, and its `counts`, of `loss` and `round_trip`. |
+| `channel.ready()` | Gives the names of its ready members, in the order of their registration. |
+
+You can ask the last two at any time, even in a handler or after `monitor` has returned. They never
+wait, dial or change anything. A stream is halted from before its handler begins, and for good. It's
+stopped if it was unregistered first, or the monitor stopped. Either way it keeps its last counts.
 
 Inside `monitor`, whether in its body, a handler or a provider, **don't call `runs.stop_all` or
 `runs.after_each_turn`.** The monitor stops its streams with those. The first would silently end the
@@ -38,6 +47,54 @@ A `Stream` also has an `interval` between polls (1 s), a `timeout` for each (5 s
 which is how long it may go without a new report before repeats are logged (30 s). Each is more than
 zero. Its handler may wait and do I/O. It's called once and never retried, so it has to deal with its
 own failures.
+
+## Channels
+A channel is a group of streams that stand in for one another. Here either source is halted only
+while the other is ready, so trouble that they share halts neither.
+
+```stet
+import live/breaker
+
+fn source(name: Str, channel: breaker.Channel) -> breaker.Stream {
+  breaker.Stream {
+    name,
+    endpoint: "http://127.0.0.1:8750/streams/{name}/report",
+    thresholds: breaker.Thresholds { loss: 0.05, round_trip: 300ms },
+    window: 3,
+    halt: () => Console.print("moving the viewers of {name} to {channel.ready()[0]}"),
+  }
+}
+
+fn main() {
+  news = breaker.Channel("news")
+  breaker.monitor(() => {
+    for name in ["main", "backup"] { _ = breaker.register(source(name, news), news) }
+  })
+}
+```
+
+- A member is *ready* while it's being polled, its last counted report wasn't bad in both ways, and
+  its last finished poll brought a report. An outage, nonsense or a stale repeat makes it unready.
+- When a member's counted report leaves both its counts at or above its window, it's halted if at
+  least `needs` others are ready. Otherwise it's *held*: its handler isn't called, and its polling and
+  counting go on. A held stream keeps the monitor running until you unregister it.
+- Only a member's own counted reports decide that, one at a time. One that resets either count ends
+  a hold. Another member's becoming ready doesn't.
+- A handler should ask `ready()` before it waits, since the others may degrade meanwhile. If monitors
+  on several cores share the channel, the list may be empty even then.
+
+The log gets one line when a hold begins, and one when a report ends it.
+
+    breaker: holding main: news has 0 ready and needs 1
+    breaker: no longer holding main: it has improved
+    breaker: no longer holding main: it's halted
+
+States and channels are kept in memory, behind the port `breaker.Registry`, which has a default. If a
+function of yours has a `uses` list and registers, unregisters or asks, list that port there. Code
+that gets no defaults, such as an export, writes `with breaker.Registry = breaker.InMemory.new()`.
+
+A channel keeps nothing of a member that has left. But a registration can be asked for ever, so one
+that ends halted, or with a count above zero, keeps about 60 bytes until your program exits.
 
 ## Reports
 An endpoint answers a GET with a 2xx and JSON like this. Other fields are ignored. But a body that
@@ -100,24 +157,29 @@ These are proved, for any settings and any answers from the endpoint.
 
 | What's proved | Where the proof stops |
 |-|-|
-| A stream is halted exactly when its latest full window of counted reports were all excessive in both ways, and at most once. Polls that brought no report, and repeats of a numbered one, play no part. | "Halted" means that the step which starts its handler is taken. |
+| A stream is halted only when its latest full window of counted reports were all excessive in both ways, and at most once. With no channel it's halted as soon as they are, unless it has been stopped. Polls that brought no report, and repeats of a numbered one, play no part. | "Halted" means that the step which starts its handler is taken. |
+| A member is halted just when its own counted report leaves a full bad window while enough others are ready. With too few it's held, until such a report or one that resets a count. No member's poll or leaving changes another's state, counts or readiness. | This is proved of the registry's rules, and it's proved that the polling gives the registry every poll, with the true counts and settings. The calls that pass those on, that put a stream in its channel and that stop it are only tested. So is the lock that takes reports one at a time. |
+| A channel gives as many names as it has ready members, and each is a ready member's. A poll or a stop leaves a halted or stopped stream's state and counts as they were. | The order of the names, and that none is given in place of another, is only tested. So are the calls that pass the answers on. |
+| A member's polling logs one line when a hold begins and one when a report ends it, each after any line that reports have resumed, and no others about holds. | What the lines say is only tested. |
 | Each report is counted once, unless it's a repeat. A numbered report that's among the last 64 counted is never counted again. | |
 | The handler's run calls the handler exactly once. | Starting that run, and the run that polls with the stream that was registered, is only tested. So are the two one-line functions, `halt` and `call_handler`, whose calls the claims count. |
 | A stream's polling dials only its own endpoint, and never after the stream is halted. | It doesn't cover what a handler or a provider of your own dials, or another registration. |
 | Each count moves by its own reading alone. | |
 | A poll dials at most once, and brings a report just if the answer's body was one. So an endpoint that's down or sends nonsense changes neither count, and that alone never halts a stream. | Which bodies are reports, and what they say, is only tested. A poll that's cut off by a panic or a cancel brings no report, whatever the answer was. That nothing else cuts one off is only tested. |
 | A body over 262,144 bytes is never parsed as a report, whichever provider brought it, and changes neither count. | That the log says it's too large, and that other streams' polls stay on time, is only tested. |
-| The polling of a stream that hasn't degraded is only given up when a poll or a pause says that it was canceled. Those are given the stream's own timeout and interval. | That they keep to those times, and only say so after a real cancel, is only tested. |
+| The polling of a stream that hasn't degraded is only given up when a poll or a pause says that it was canceled, or the registry that it was stopped. The same goes for a held one. Polls and pauses are given the stream's own timeout and interval. | That they keep to those times, and only say so after a real cancel, is only tested. |
 | A stream's polling logs one line when its polls stop bringing reports, one when they bring them again, and none in between. A repeat brings none just if it arrived `stale_after` or longer after the last counted report. So a relay that keeps repeating a numbered report is logged once, unless a gap was logged already. | What the lines say, and that a report's time of arrival is read from the clock, is only tested. A provider may log lines of its own, as the HTTP client does when a call fails. |
 | The default provider asks the HTTP client for one GET of the endpoint, with no redirects, no time limit of its own and a body of up to 262,144 bytes. It passes on the body of any 2xx response that the client gives it, and of nothing else. | What the client does with that request is only tested. A provider of your own isn't covered. |
 
 A claim that something *does* happen leaves out a run that panics or never ends.
 
 These are only tested too: unregistering, stopping the monitor, a handler's 5 s to finish, keeping
-stream keys out of the log, and that one stream's trouble or registration leaves the others alone.
-The tests include a plain model on generated scripts, simulated lost calls, panics and races, the real
-HTTP client on a simulated network, 400 streams over real connections, 40 endpoints that send 16 MB
-each, generated handlers during a stop, and a stop with 5,000 handlers at work.
+stream keys out of the log, and that one stream's trouble doesn't delay another's polls. The tests
+include plain models of streams and channels on generated scripts, simulated lost calls, panics and
+races, the real HTTP client on a simulated network, 400 streams over real connections, 40 endpoints
+that send 16 MB each, generated handlers during a stop, a stop with 5,000 handlers at work, and a
+channel whose 5,000 members degrade at once.
 
-Two things are checked at run time. A report whose readings are out of range is malformed. A stream's
-setting that's out of range panics, wherever the compiler can't prove that it's in range.
+Two things are checked at run time. A report whose readings are out of range is malformed. A
+stream's or a channel's setting that's out of range panics, wherever the compiler can't prove that
+it's in range.
