@@ -104,7 +104,7 @@ pub fn monitor<E>(body: scope fn() fails E) fails E uses tasks {
 // Starts to poll a stream's endpoint in the background. Call it at any time inside `monitor`, even
 // from a halt handler. Once the monitor has stopped, the stream is never polled. In a channel, it's
 // halted only while enough of the other members are ready.
-pub fn register(take stream: Stream, take channel: Channel? = none) -> Registration
+pub fn register(take stream: Stream, channel: Channel? = none) -> Registration
     uses tasks, Log, Endpoints.fetch, Clock, Registry {
   key = tasks.Notify.new()
   if is_monitor_stopped() { return Registration { key } }
