@@ -1,17 +1,19 @@
 # Notes
 
 ## Open questions
-- Today's importers are to need no change, but a registration has to answer after its monitor has
-  returned, which takes a port. So an importer needs one edit if it registers or unregisters in a
-  function with a `uses` list, or in an export: it has to list or provide `breaker.Registry`. No other
-  importer does. Is that acceptable? I found no way to have both.
+- After a clear, "the next report that it gets is counted, as its first". What if that's a repeat of
+  one that was counted before the clear? Counting it would break rule 8, and a frozen relay would be
+  logged twice, against rule 9. The ticket names neither rule, so I kept both: a repeat is still a
+  repeat after a clear, and the next new report is the first. That goes for a report with the last
+  counted number and other readings too. Should a clear forget the earlier reports instead?
 
 ## What must always hold
 1. My stream is halted only when its latest full window of counted reports were all bad in both loss
    and round-trip time. One bad moment never stops it.
 2. My stream is halted as soon as that has happened, if it has no channel. In a channel, it's halted
    at the first counted report that leaves its latest full window all bad while enough others are
-   ready, and never otherwise.
+   ready, and never otherwise. Once it has been cleared, only reports counted since the latest clear
+   make up its window.
 3. Acceptable loss resets the loss count and nothing else. An acceptable round-trip time resets the
    round-trip count and nothing else.
 4. An endpoint that's down, or that sends nonsense, changes neither count.
@@ -25,6 +27,10 @@
     however many degrade at once.
 11. Asking about a registration or a channel never waits, dials or changes anything.
 12. A halted stream stays halted, and a halted or stopped one keeps its last counts.
+13. After a clear, my stream is neither halted nor held until a full window of reports counted since
+    then have all been bad in both ways.
+14. A clear never makes a member ready, and never changes another stream's state or counts.
+15. Clearing never waits or dials.
 
 ## Other rules
 - Counts don't expire. Bad reports on both sides of an outage are consecutive, however long it was.
@@ -55,3 +61,6 @@
 - A member stays ready while a poll is under way, however long that takes, and between polls.
 - Two ready members with one name are both counted, and the channel gives that name twice.
 - A channel isn't tied to a monitor. Members from several monitors stand in for one another.
+- A clear doesn't start `stale_after` again, so clearing can't hide a frozen relay.
+- A member's last counted report decides whether it's ready even if that came before a clear. So a
+  repeat doesn't make a cleared member ready if that report was bad in both ways.
