@@ -143,6 +143,10 @@ pub fn Registration.unregister(self) uses tasks, Registry {
   @key.wake_all()
 }
 
+// Sets both counts to zero and ends any hold, as after a repair. Returns false, and does nothing,
+// if the stream is halted or stopped. It may be called at any time, even outside `monitor`.
+pub fn Registration.clear(self) -> Bool uses Registry { clear(@key) }
+
 // The stream's state and its two counts. It may be asked at any time, even outside `monitor`.
 pub fn Registration.status(self) -> Status uses Registry { status(@key) }
 
@@ -355,7 +359,7 @@ fn log_hold(name: Str, channel: Channel, verdict: Verdict) {
     )
     :improved => Log.line("breaker: no longer holding {name}: it has improved")
     :halted(was_held) => if was_held { Log.line("breaker: no longer holding {name}: it's halted") }
-    :unchanged | :too_late => {}
+    :unchanged | :too_soon | :too_late => {}
   }
 }
 

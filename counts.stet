@@ -14,7 +14,7 @@ pub type Window = Int where it >= 1
 // round-trip time.
 pub data Counts { loss: Count = 0, round_trip: Count = 0 }
 
-type Count = Int where it >= 0
+internal type Count = Int where it >= 0
 
 fn Thresholds.round_trip_ms(self) -> F64 { F64(@round_trip.micros()) / 1000.0 }
 
@@ -29,6 +29,11 @@ internal fn Counts.add(edit self, report: Report, thresholds: Thresholds) {
 
 internal fn Counts.have_reached(self, window: Window) -> Bool {
   @loss >= window and @round_trip >= window
+}
+
+// What the counts would be if only this many of the latest reports had been counted.
+internal fn Counts.of_latest(self, reports: Count) -> Counts {
+  Counts { loss: min(@loss, reports), round_trip: min(@round_trip, reports) }
 }
 
 // The rest is the spec in its own words, for the claims. It shares no code with the above.

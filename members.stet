@@ -5,12 +5,13 @@
 must only panic explicitly
 
 import tasks { Notify }
-import ./counts { Counts, Window }
+import ./counts { Count, Counts, Window }
 
 pub type State = watching | held | halted | stopped
 pub data Status { state: State, counts: Counts }
 
-// What a finished poll brought: a new report, which left these counts, a repeat, or no report.
+// What a finished poll brought: a new report, a repeat, or no report. A new one comes with the
+// stream's streaks, which are what its counts would be if it had never been cleared.
 pub type Heard = counted(Counts) | repeat | nothing
 
 // What that did to its stream's state.
@@ -19,6 +20,7 @@ pub type Verdict =
   | held(ready: Size)  // A hold began, with only this many others ready.
   | improved           // A hold ended.
   | halted(was_held: Bool)
+  | too_soon  // It has had less than a window of reports since it was cleared.
   | too_late  // The stream was halted or stopped already.
 
 // How many others have to be ready before a stream is halted. With no channel, it's 0.
@@ -29,12 +31,18 @@ data Member {
   name: Text,
   channel: Notify?,
   order: Int,
-  counts: Counts = Counts {},
-  has_report: Bool = false,  // whether its last finished poll brought one
+  streaks: Counts = Counts {},
+  since_clear: Count? = none,  // how many reports have been counted since it was last cleared
+  has_report: Bool = false,    // whether its last finished poll brought one
   is_held: Bool = false,
 }
 
-fn Member.is_ready(self) -> Bool { @has_report and not @counts.have_reached(1) }
+fn Member.counts(self) -> Counts {
+  if @since_clear is some(reports) { @streaks.of_latest(reports) } else { @streaks }
+}
+
+// This goes by the streaks, since a clear mustn't make a member ready.
+fn Member.is_ready(self) -> Bool { @has_report and not @streaks.have_reached(1) }
 
 // Anyone may still have a copy of a registration that has ended, so its last status is kept for
 // good. The commonest one is left out of `ended`, so that healthy streams come and go for free.
@@ -66,7 +74,8 @@ pub fn Members.add(edit self, key: Notify, name: Str, channel: Notify?) {
     name,
     channel,
     order: old @added,
-    counts: Counts { loss: 0, round_trip: 0 },
+    streaks: Counts { loss: 0, round_trip: 0 },
+    since_clear: none,
     has_report: false,
     is_held: false,
   }
@@ -81,7 +90,7 @@ pub fn Members.add(edit self, key: Notify, name: Str, channel: Notify?) {
 
 pub fn Members.status(self, key: Notify) -> Status {
   member = @live.get(key) else return @ended.get(key) else stopped_while_healthy
-  Status { state: if member.is_held { :held } else { :watching }, counts: member.counts }
+  Status { state: if member.is_held { :held } else { :watching }, counts: member.counts() }
 }
 
 pub fn Members.ready_names(self, channel: Notify) -> List<Text> {
@@ -145,12 +154,17 @@ pub fn Members.record(
 
   edit member = @live.get(key) else return :too_late
   member.has_report = heard is not :nothing
-  if heard is :counted(latest) { member.counts = latest }
+  if heard is :counted(latest) { member.streaks = latest }
   set_ready(edit @ready, member.channel, key, member.is_ready())
   if heard is not :counted(_) { return :unchanged }
 
+  if edit member.since_clear is some(reports) {
+    reports += 1
+    if reports < window { return :too_soon }
+  }
+
   was_held = member.is_held
-  member.is_held = member.counts.have_reached(window)
+  member.is_held = member.streaks.have_reached(window)
   if not member.is_held {
     return if was_held { :improved } else { :unchanged }
   }
@@ -163,6 +177,14 @@ pub fn Members.record(
 
   @end(key, :halted)
   :halted(was_held)
+}
+
+// Returns false if the stream is halted or stopped.
+pub fn Members.clear(edit self, key: Notify) -> Bool {
+  edit member = @live.get(key) else return false
+  member.since_clear = 0
+  member.is_held = false
+  true
 }
 
 pub fn Members.stop(edit self, key: Notify) {
@@ -186,7 +208,7 @@ fn Members.end(edit self, key: Notify, state: State) {
 
   member = @live.swap_remove(key) else return
   set_ready(edit @ready, member.channel, key, false)
-  status = Status { state, counts: member.counts }
+  status = Status { state, counts: member.counts() }
   if status != stopped_while_healthy { @ended[key] = status }
 }
 
@@ -202,12 +224,12 @@ fn set_ready(edit ready: Map<Notify, Set<Notify>>, channel: Notify?, key: Notify
 
 // The rest is the rules in their own words, for the claims.
 
-// Only a live member can be ready. Both counts are above zero just if its last counted report was
+// Only a live member can be ready. Both streaks are above zero just if its last counted report was
 // bad in both ways.
 spec fn is_ready_in(member: Member, channel: Notify) -> Bool {
   member.channel == channel
     and member.has_report
-    and (member.counts.loss == 0 or member.counts.round_trip == 0)
+    and (member.streaks.loss == 0 or member.streaks.round_trip == 0)
 }
 
 spec fn count_ready(live: Map<Notify, Member>, channel: Notify) -> Int {
@@ -240,7 +262,7 @@ spec fn are_others_unchanged(earlier: Members, later: Members, key: Notify) -> B
 // The log and the handler go by the verdict, so it has to say how the state changed.
 spec fn Verdict.is_true_to(self, was: State, now: State, backups: Int) -> Bool {
   match self {
-    :unchanged => now == was and now is :watching | :held
+    :unchanged | :too_soon => now == was and now is :watching | :held
     :held(ready) => was is :watching and now is :held and ready == backups
     :improved => was is :held and now is :watching
     :halted(false) => was is :watching and now is :halted

@@ -8,8 +8,9 @@ port Registry {
 
   record(key: tasks.Notify, heard: Heard, window: Window, needs: Quorum) -> Verdict
     claim if result is :halted(_) { heard.fills(window) }
-    claim if needs == 0 and heard.fills(window) { result is :halted(_) | :too_late }
+    claim if needs == 0 and heard.fills(window) { result is :halted(_) | :too_soon | :too_late }
 
+  clear(key: tasks.Notify) -> Bool
   stop(key: tasks.Notify)
   status(key: tasks.Notify) readonly -> Status
   ready_names(channel: tasks.Notify) readonly -> List<Text>
@@ -35,6 +36,7 @@ pub InMemory is Registry {
     @members.record(key, heard, window, needs)
   }
 
+  fn clear(edit self, key: tasks.Notify) -> Bool { @members.clear(key) }
   fn stop(edit self, key: tasks.Notify) { @members.stop(key) }
   fn status(self, key: tasks.Notify) -> Status { @members.status(key) }
   fn ready_names(self, channel: tasks.Notify) -> List<Text> { @members.ready_names(channel) }
@@ -55,6 +57,10 @@ fn enter(key: tasks.Notify, name: Str, channel: tasks.Notify?) -> Entry {
 
 fn record(key: tasks.Notify, heard: Heard, window: Window, needs: Quorum) -> Verdict {
   atomic Registry { Registry.record(key, heard, window, needs) }
+}
+
+fn clear(key: tasks.Notify) -> Bool {
+  atomic Registry { Registry.clear(key) }
 }
 
 fn stop(key: tasks.Notify) {

@@ -1,0 +1,186 @@
+// Clearing a stream's counts.
+
+import breaker { Channel, Endpoints, Reply, Stream }
+import tasks
+import ./helpers {
+  Book, Entries, FakePlayer, Player, TimedLog, endpoint, good, monitor_for, status, status_of,
+  stream,
+}
+
+with breaker
+with Player = FakePlayer {}, Book = Entries {}, Log = TimedLog { started: Clock.monotonic() }
+
+const bad: Reply = :report(0.2, 800ms)
+const lossy: Reply = :report(0.2, 20ms)
+
+// Scripts an endpoint with runs of equal replies.
+fn script(name: Str, runs: [(Size, Reply)]) {
+  for (count, reply) in runs { Endpoints.script(endpoint(name), List.filled(count, reply)) }
+}
+
+fn now() -> Duration { Clock.monotonic() - Log.started }
+fn wait_until(time: Duration) { _ = tasks.sleep(time - now()) }
+fn start(name: Str) { Book.put(name, breaker.register(stream(name, 3))) }
+fn clear(name: Str) -> Bool { Book.get(name).clear() }
+fn dials(name: Str) -> Int { Endpoints.dial_count(endpoint(name)) }
+
+// Its handler tells the player when it began, and who was ready.
+fn join(channel: Channel, name: Str) {
+  member = Stream { ..stream(name, 3), halt: () => describe_halt(name, channel) }
+  Book.put(name, breaker.register(member, channel))
+}
+
+fn describe_halt(name: Str, channel: Channel) {
+  ready = channel.ready().join(" ")
+  Player.halt("{name} at {now()}, ready: {ready}")
+}
+
+test "a cleared stream is halted only after a full window since the clear" {
+  script("a", [(20, bad)])
+  expect monitor_for(1m, () => {
+    start("a")
+    wait_until(1.5s)
+    expect status_of("a") == status(:watching, 2, 2)
+    expect clear("a") and status_of("a") == status(:watching, 0, 0)
+  })
+
+  expect now() == 4s and dials("a") == 5 and status_of("a") == status(:halted, 3, 3)
+  expect Player.halted == ["a"] and Log.lines.is_empty()
+}
+
+test "only the latest clear counts, even one before the first poll" {
+  script("a", [(20, bad)])
+  expect monitor_for(1m, () => {
+    start("a")
+    expect clear("a")
+    for time in [1.5s, 3.5s, 4.5s] {
+      wait_until(time)
+      expect clear("a")
+    }
+  })
+
+  expect now() == 7s and status_of("a") == status(:halted, 3, 3)
+}
+
+test "a cleared stream that's stopped keeps the counts that it has had since" {
+  (time, loss, round_trip) = each((1.7s, 0, 0), (2.5s, 1, 1), (3.5s, 2, 0), (5.5s, 4, 1))
+  script("a", [(3, bad), (2, lossy), (1, bad)])
+  expect monitor_for(1m, () => {
+    start("a")
+    wait_until(1.5s)
+    expect clear("a")
+    wait_until(time)
+    Book.get("a").unregister()
+  })
+
+  expect status_of("a") == status(:stopped, loss, round_trip)
+}
+
+test "a ready member that's cleared stays ready, and keeps its place" {
+  script("main", [(20, bad)])
+  script("backup", [(20, lossy)])
+  script("spare", [(20, good)])
+  news = Channel("news")
+  _ = monitor_for(5s, () => {
+    join(news, "main")
+    wait_until(0.5s)
+    join(news, "backup")
+    wait_until(0.6s)
+    join(news, "spare")
+    wait_until(1.7s)
+    expect status_of("backup") == status(:watching, 2, 0)
+    expect clear("backup") and status_of("backup") == status(:watching, 0, 0)
+    expect status_of("main") == status(:watching, 2, 2)
+  })
+
+  expect Player.halted == ["main at 2s, ready: backup spare"] and Log.lines.is_empty()
+}
+
+data SlowRelay {}
+
+SlowRelay is Endpoints {
+  fn fetch(self, url: Url) -> Endpoints.fetch {
+    if tasks.sleep(0.4s) is not :woke { return :canceled }
+    Endpoints.fetch(url)
+  }
+}
+
+test "a poll that was under way brings the first report after a clear" {
+  script("a", [(20, bad)])
+  with Endpoints = SlowRelay {} {
+    expect monitor_for(1m, () => {
+      start("a")
+      wait_until(3s)
+      expect clear("a")
+      wait_until(3.199s)
+      expect status_of("a") == status(:watching, 0, 0)
+      wait_until(3.201s)
+      expect status_of("a") == status(:watching, 1, 1)
+    })
+  }
+
+  expect now() == 6s and dials("a") == 5 and Player.halted == ["a"]
+}
+
+fn try_to_clear(name: Str) { Player.halt("cleared at {now()}: {clear(name)}") }
+
+test "a halted or stopped stream is left as it is" {
+  for name in ["a", "b"] { script(name, [(20, bad)]) }
+  expect monitor_for(1m, () => {
+    Book.put("a", breaker.register(Stream { ..stream("a", 3), halt: () => try_to_clear("a") }))
+    start("b")
+    wait_until(1.5s)
+    Book.get("b").unregister()
+    expect not clear("b")
+    wait_until(10s)
+  })
+
+  expect not clear("b") and Player.halted == ["cleared at 2s: false"]
+  expect status_of("a") == status(:halted, 3, 3) and status_of("b") == status(:stopped, 2, 2)
+  expect dials("a") == 3 and dials("b") == 2 and Log.lines.is_empty()
+}
+
+test "a handler can clear another stream" {
+  for name in ["a", "b"] { script(name, [(20, bad)]) }
+  expect monitor_for(1m, () => {
+    start("a")
+    wait_until(1.5s)
+    _ = breaker.register(Stream { ..stream("b", 1), halt: () => try_to_clear("a") })
+  })
+
+  expect now() == 4s and Player.halted == ["cleared at 1.5s: true", "a"]
+}
+
+test "an outage that's already logged isn't logged again after a clear" {
+  script("a", [(2, bad), (3, :unreachable), (20, bad)])
+  expect monitor_for(1m, () => {
+    start("a")
+    wait_until(2.5s)
+    expect clear("a")
+  })
+
+  expect now() == 7s and Player.halted == ["a"]
+  expect Log.lines == [
+    (2s, `breaker: no reports for a: unreachable: "connection refused"`),
+    (5s, "breaker: reports for a have resumed"),
+  ]
+}
+
+test "clearing doesn't wait or dial, or keep a stream from being unregistered" {
+  script("a", [(20, good)])
+  script("b", [(20, :silent)])
+  expect monitor_for(1h, () => {
+    streams = ["a", "b"].map(name => breaker.register(Stream {
+      ..stream(name, 3),
+      interval: 1m,
+      timeout: 1m,
+    }))
+
+    wait_until(0.2s)
+    for registration in streams { expect registration.clear() and now() == 0.2s }
+    wait_until(0.5s)
+    for registration in streams { registration.unregister() }
+  })
+
+  expect now() == 0.5s and dials("a") == 1 and dials("b") == 1 and Log.lines.is_empty()
+}
