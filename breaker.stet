@@ -11,7 +11,7 @@ import runs
 import tasks
 import web { Http }
 import ./counts
-import ./members { Heard, Members, Quorum, Verdict }
+import ./members { Clearing, Heard, Members, Quorum, Verdict }
 import ./report { Recent, Report }
 
 pub type Fraction = report.Fraction
@@ -145,7 +145,14 @@ pub fn Registration.unregister(self) uses tasks, Registry {
 
 // Sets both counts to zero and ends any hold, as after a repair. Returns false, and does nothing,
 // if the stream is halted or stopped. It may be called at any time, even outside `monitor`.
-pub fn Registration.clear(self) -> Bool uses Registry { clear(@key) }
+pub fn Registration.clear(self) -> Bool uses Log, Registry {
+  clearing = clear(@key)
+  if clearing is :ended_hold(name) {
+    Log.line("breaker: no longer holding {name}: its counts were cleared")
+  }
+
+  clearing is not :too_late
+}
 
 // The stream's state and its two counts. It may be asked at any time, even outside `monitor`.
 pub fn Registration.status(self) -> Status uses Registry { status(@key) }

@@ -23,6 +23,9 @@ pub type Verdict =
   | too_soon  // It has had less than a window of reports since it was cleared.
   | too_late  // The stream was halted or stopped already.
 
+// What a clear did. The name is for the log.
+pub type Clearing = cleared | ended_hold(name: Text) | too_late
+
 // How many others have to be ready before a stream is halted. With no channel, it's 0.
 pub type Quorum = Int where it >= 0
 
@@ -179,12 +182,12 @@ pub fn Members.record(
   :halted(was_held)
 }
 
-// Returns false if the stream is halted or stopped.
-pub fn Members.clear(edit self, key: Notify) -> Bool {
-  edit member = @live.get(key) else return false
+pub fn Members.clear(edit self, key: Notify) -> Clearing {
+  edit member = @live.get(key) else return :too_late
+  was_held = member.is_held
   member.since_clear = 0
   member.is_held = false
-  true
+  if was_held { :ended_hold(member.name) } else { :cleared }
 }
 
 pub fn Members.stop(edit self, key: Notify) {

@@ -10,7 +10,7 @@ port Registry {
     claim if result is :halted(_) { heard.fills(window) }
     claim if needs == 0 and heard.fills(window) { result is :halted(_) | :too_soon | :too_late }
 
-  clear(key: tasks.Notify) -> Bool
+  clear(key: tasks.Notify) -> Clearing
   stop(key: tasks.Notify)
   status(key: tasks.Notify) readonly -> Status
   ready_names(channel: tasks.Notify) readonly -> List<Text>
@@ -36,7 +36,7 @@ pub InMemory is Registry {
     @members.record(key, heard, window, needs)
   }
 
-  fn clear(edit self, key: tasks.Notify) -> Bool { @members.clear(key) }
+  fn clear(edit self, key: tasks.Notify) -> Clearing { @members.clear(key) }
   fn stop(edit self, key: tasks.Notify) { @members.stop(key) }
   fn status(self, key: tasks.Notify) -> Status { @members.status(key) }
   fn ready_names(self, channel: tasks.Notify) -> List<Text> { @members.ready_names(channel) }
@@ -59,7 +59,7 @@ fn record(key: tasks.Notify, heard: Heard, window: Window, needs: Quorum) -> Ver
   atomic Registry { Registry.record(key, heard, window, needs) }
 }
 
-fn clear(key: tasks.Notify) -> Bool {
+fn clear(key: tasks.Notify) -> Clearing {
   atomic Registry { Registry.clear(key) }
 }
 

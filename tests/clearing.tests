@@ -96,6 +96,65 @@ test "a ready member that's cleared stays ready, and keeps its place" {
   expect Player.halted == ["main at 2s, ready: backup spare"] and Log.lines.is_empty()
 }
 
+fn holding(name: Str) -> Text { "breaker: holding {name}: news has 0 ready and needs 1" }
+fn cleared(name: Str) -> Text { "breaker: no longer holding {name}: its counts were cleared" }
+
+test "a clear that ends a hold is logged at once, and no other clear is" {
+  script("main", [(20, bad)])
+  _ = monitor_for(9s, () => {
+    join(Channel("news"), "main")
+    wait_until(4.5s)
+    expect status_of("main") == status(:held, 5, 5)
+    expect clear("main") and status_of("main") == status(:watching, 0, 0)
+    wait_until(4.7s)
+    expect clear("main")
+    wait_until(7.5s)
+    expect status_of("main") == status(:held, 3, 3)
+  })
+
+  // That hold ended with the monitor.
+  expect not clear("main")
+  expect Log.lines == [(2s, holding("main")), (4.5s, cleared("main")), (7s, holding("main"))]
+}
+
+test "a clear doesn't make a held member ready" {
+  script("main", [(20, bad)])
+  script("backup", [(3, bad), (20, good)])
+  news = Channel("news")
+  _ = monitor_for(9s, () => {
+    join(news, "main")
+    wait_until(0.5s)
+    join(news, "backup")
+    wait_until(2.7s)
+    expect clear("backup") and status_of("backup") == status(:watching, 0, 0)
+    expect news.ready().is_empty()
+    wait_until(3.1s)
+    expect status_of("main") == status(:held, 4, 4)
+  })
+
+  expect Player.halted == ["main at 4s, ready: backup"]
+  expect status_of("main") == status(:halted, 5, 5)
+  expect Log.lines == [
+    (2s, holding("main")),
+    (2.5s, holding("backup")),
+    (2.7s, cleared("backup")),
+    (4s, "breaker: no longer holding main: it's halted"),
+  ]
+}
+
+test "a clear's line quotes an odd name, as the hold's did" {
+  script("a", [(20, bad)])
+  _ = monitor_for(1.5s, () => {
+    registration =
+      breaker.register(Stream { ..stream("a", 1), name: "late\nnews" }, Channel("news"))
+    wait_until(0.5s)
+    expect registration.clear()
+  })
+
+  quoted = `"late\x0anews"`
+  expect Log.lines == [(0s, holding(quoted)), (0.5s, cleared(quoted)), (1s, holding(quoted))]
+}
+
 data SlowRelay {}
 
 SlowRelay is Endpoints {
