@@ -3,8 +3,8 @@
 import breaker { Channel, Endpoints, Reply, Stream }
 import tasks
 import ./helpers {
-  Book, Entries, FakePlayer, Player, TimedLog, endpoint, good, monitor_for, status, status_of,
-  stream,
+  Book, Entries, FakePlayer, Player, TimedLog, bad_numbered, endpoint, good, good_numbered,
+  numbered, monitor_for, status, status_of, stream,
 }
 
 with breaker
@@ -242,4 +242,49 @@ test "clearing doesn't wait or dial, or keep a stream from being unregistered" {
   })
 
   expect now() == 0.5s and dials("a") == 1 and dials("b") == 1 and Log.lines.is_empty()
+}
+
+test "a report that was counted before a clear isn't counted again" {
+  repeat = each(bad_numbered(1), bad_numbered(2), numbered(2, 0.3, 900.0))
+  Endpoints.script(endpoint("a"), [1, 2].map(bad_numbered))
+  Endpoints.script(endpoint("a"), [repeat].list() + [3, 1, 4, 5].map(bad_numbered))
+  expect monitor_for(1m, () => {
+    start("a")
+    wait_until(1.5s)
+    expect clear("a")
+    wait_until(2.5s)
+    expect status_of("a") == status(:watching, 0, 0)
+  })
+
+  expect now() == 6s and status_of("a") == status(:halted, 3, 3)
+}
+
+test "a frozen relay is logged once and on time, however often its stream is cleared" {
+  script("a", [(100, good_numbered(7))])
+  news = Channel("news")
+  _ = monitor_for(99.5s, () => {
+    join(news, "a")
+    for round in 0..10 {
+      wait_until(round * 10s + 0.5s)
+      expect clear("a")
+      wait_until(round * 10s + 1.5s)
+      expect news.ready().size == if round < 3 { 1 } else { 0 }
+    }
+  })
+
+  expect Log.lines == [(30s, "breaker: no reports for a: only repeats for 30s")]
+}
+
+test "a repeat of a bad report doesn't make a cleared member ready" {
+  script("a", [(3, bad_numbered(7)), (1, good_numbered(8))])
+  news = Channel("news")
+  _ = monitor_for(4s, () => {
+    join(news, "a")
+    wait_until(0.5s)
+    expect clear("a")
+    wait_until(2.5s)
+    expect news.ready().is_empty()
+    wait_until(3.5s)
+    expect news.ready() == ["a"]
+  })
 }
