@@ -1,11 +1,12 @@
-// Members of one channel that degrade, leave and fail at the same moment.
+// Members of one channel that degrade, leave, fail and are cleared at the same moment.
 
 import breaker { Channel, Endpoints, Stream }
+import system { FakeLog }
 import tasks
-import ./helpers { FakePlayer, Player, bad, endpoint, good, stream }
+import ./helpers { FakePlayer, Player, bad, endpoint, good, status, stream }
 
 with breaker
-with Player = FakePlayer {}
+with Player = FakePlayer {}, Log = FakeLog.new()
 
 // Tells the player only if the viewers have nowhere to go.
 fn check_backups(name: Str, channel: Channel) {
@@ -59,4 +60,31 @@ test "members in two monitors stand in for one another" {
   }))
 
   expect states.sorted() == ["halted", "held"] and Player.halted.is_empty()
+}
+
+test "a member that's cleared just as its window fills is either halted first, or starts afresh" {
+  news = Channel("news")
+  Endpoints.script(endpoint("a"), [bad, bad, bad])
+  Endpoints.script(endpoint("b"), List.filled(3, each(good, bad)))
+  simulate(only: [], () => breaker.monitor(() => {
+    members = ["a", "b"].map(name => breaker.register(stream(name, 2), news))
+    _ = tasks.sleep(1s)
+    answers = tasks.map([0, 0, 1], index => members[index].clear())
+    _ = tasks.sleep(500ms)
+    found = members[0].status()
+    if answers[0] or answers[1] {
+      expect found == status(:watching, 0, 0) or found == status(:watching, 1, 1)
+      expect answers[0] and answers[1] and Player.halted.is_empty()
+    } else {
+      expect found == status(:halted, 2, 2) and Player.halted == ["a"]
+    }
+
+    for member in members { member.unregister() }
+  }))
+
+  // Each hold was ended by just one of the clears.
+  for name in ["a", "b"] {
+    expect Log.lines.count(line => line.starts_with("breaker: holding {name}:"))
+      == Log.lines.count(line => line.contains("{name}: its counts were cleared"))
+  }
 }

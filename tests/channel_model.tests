@@ -1,5 +1,6 @@
 // Compares channels with a plain reading of their rules, on generated scripts.
 
+import arrays
 import breaker { Channel, Endpoints, Reply, State, Status, Stream }
 import system { FakeLog }
 import tasks
@@ -13,30 +14,37 @@ type Step = good | lossy | slow | bad | also_bad | again | down | leave
 type Small = Int where 1 <= it <= 2
 type Rounds = List<[Step; 4]> where it.size <= 12
 
+// After a member's step, any one of the members may be cleared.
+data Turn { step: Step, cleared: Index? }
+type Index = Int where 0 <= it <= 3
+type Turns = List<[Turn; 4]> where it.size <= 12
+
 const stale_after = 3
 
 // The model keeps no counts and no list of who's ready. It looks back over each member's reports.
 data Modeled {
   reports: List<(Step, Int)> = [],  // those that were counted, each with its round
+  fresh: List<Step> = [],           // those that were counted since its latest clear
   is_heard: Bool = false,
   state: State = :watching,
 }
 
 fn Step.is_lossy(self) -> Bool { self is :lossy | :bad | :also_bad }
 fn Step.is_slow(self) -> Bool { self is :slow | :bad | :also_bad }
+fn Step.is_bad(self) -> Bool { @is_lossy() and @is_slow() }
 
 fn Modeled.is_live(self) -> Bool { @state is :watching | :held }
 
 fn Modeled.ends_badly(self, size: Size) -> Bool {
-  @reports.size >= size and @reports.last_items(size).all(r => r.0.is_lossy() and r.0.is_slow())
+  @fresh.size >= size and @fresh.last_items(size).all(Step.is_bad)
 }
 
 fn Modeled.is_ready(self) -> Bool {
-  @is_live() and @reports.size > 0 and not @ends_badly(1) and @is_heard
+  @is_live() and @reports.last() is some(last) and not last.0.is_bad() and @is_heard
 }
 
 fn Modeled.streak(self, is_excessive: fn(Step) -> Bool) -> Size {
-  @reports.reversed().find_where(r => not is_excessive(r.0)) else @reports.size
+  @fresh.reversed().find_where(step => not is_excessive(step)) else @fresh.size
 }
 
 fn Modeled.status(self) -> Status {
@@ -82,6 +90,7 @@ fn Model.apply(edit self, index: Int, step: Step, round: Int) {
     else => {
       member.is_heard = true
       member.reports.push((step, round))
+      member.fresh.push(step)
       was_held = member.state is :held
       if not member.ends_badly(@window) {
         member.state = :watching
@@ -102,17 +111,26 @@ fn Model.apply(edit self, index: Int, step: Step, round: Int) {
   }
 }
 
+fn Model.clear(edit self, index: Int) -> Bool {
+  edit member = @members[index]
+  if not member.is_live() { return false }
+  if member.state is :held {
+    @lines.push("breaker: no longer holding m{index}: its counts were cleared")
+  }
+
+  member.state = :watching
+  member.fresh = []
+  true
+}
+
 // The members take turns, a quarter of a second apart, and are looked at after each turn.
-test "a channel's members are ready, held and halted just when the model says" (
-  rounds: Rounds,
-  window: Small,
-  needs: Small,
-) {
+fn expect_as_modeled(rounds: [[Turn; 4]], window: Small, needs: Small) {
   news = Channel("news", needs)
   var model = Model { window, needs }, registrations = List<breaker.Registration>()
   expect monitor_for(1m, () => {
-    for round, steps in rounds {
-      for index, step in steps {
+    for round, turns in rounds {
+      for index, turn in turns {
+        step = turn.step
         member = Stream { ..stream("m{index}", window), stale_after: stale_after * 1s }
         Endpoints.script(member.endpoint, [model.members[index].reply(step, round)])
         if round == 0 { registrations.push(breaker.register(member, news)) }
@@ -120,6 +138,10 @@ test "a channel's members are ready, held and halted just when the model says" (
         _ = tasks.sleep(if round == 0 and index == 3 { 125ms } else { 250ms })
 
         model.apply(index, step, round)
+        if turn.cleared is some(other) and other < registrations.size {
+          expect registrations[other].clear() == model.clear(other)
+        }
+
         expect news.ready() == model.ready() and Player.halted == model.halted
         expect Log.lines.filter(line => line.contains("holding")) == model.lines
         for i, registration in registrations {
@@ -130,4 +152,21 @@ test "a channel's members are ready, held and halted just when the model says" (
 
     for registration in registrations { registration.unregister() }
   })
+}
+
+test "a channel's members are ready, held and halted just when the model says" (
+  rounds: Rounds,
+  window: Small,
+  needs: Small,
+) {
+  turns = rounds.map(steps => arrays.map(steps, step => Turn { step, cleared: none }))
+  expect_as_modeled(turns, window, needs)
+}
+
+test "members that are cleared at any time keep to the model too" (
+  rounds: Turns,
+  window: Small,
+  needs: Small,
+) {
+  expect_as_modeled(rounds, window, needs)
 }
