@@ -1,5 +1,6 @@
-// Degrades all 5,000 members of a channel at once, after 100,000 others have come and gone. It runs
-// in real time, since simulated time doesn't count the monitor's work.
+// Degrades all 5,000 members of a channel at once and then clears them, after 100,000 others have
+// come, been cleared and gone. It runs in real time, since simulated time doesn't count the
+// monitor's work.
 
 import breaker { Channel, Endpoints, Registration, Stream, Thresholds }
 import tasks
@@ -46,6 +47,15 @@ fn wait_for(step: Str, wanted: Int, measure: fn() -> Int) {
   }
 }
 
+fn clear_all(members: [Registration], live: Int) {
+  var cleared = 0
+  for member in members {
+    if member.clear() and member.status().state is :watching { cleared += 1 }
+  }
+
+  if cleared != live { fail Mismatch { step: "cleared", found: cleared } }
+}
+
 fn main() {
   news = Channel("news", needs)
   with Endpoints = Relay { degrades_at: Clock.monotonic() + 24h } {
@@ -53,6 +63,8 @@ fn main() {
       () => for _ in 0..earlier_rounds {
         members = fill(news)
         wait_for("ready", count, () => news.ready().size)
+        clear_all(members, count)
+        wait_for("still ready", count, () => news.ready().size)
         for member in members { member.unregister() }
       }
     )
@@ -64,6 +76,8 @@ fn main() {
       wait_for("ready", count, () => news.ready().size)
       wait_for("held", needs, () => members.count(member => member.status().state is :held))
       wait_for("halted", count - needs, () => members.count(m => m.status().state is :halted))
+      clear_all(members, needs)
+      wait_for("held again", needs, () => members.count(member => member.status().state is :held))
       for member in members { member.unregister() }
     })
   }
