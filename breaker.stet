@@ -146,6 +146,11 @@ pub fn Registration.unregister(self) uses tasks, Registry {
 // Sets both counts to zero and ends any hold, as after a repair. Returns false, and does nothing,
 // if the stream is halted or stopped. It may be called at any time, even outside `monitor`.
 pub fn Registration.clear(self) -> Bool uses Log, Registry {
+  // It clears this stream once, says whether it could, and logs a line just if that ended a hold.
+  claim before clear(cleared) { cleared == @key and clear never called }
+  claim last clear returned answer and result == (answer is not :too_late)
+  claim Log.line.calls.size == if clear returned :ended_hold(_) { 1 } else { 0 }
+
   clearing = clear(@key)
   if clearing is :ended_hold(name) {
     Log.line("breaker: no longer holding {name}: its counts were cleared")
@@ -208,7 +213,7 @@ fn poll_until_halted(stream: Stream, channel: Channel?, key: tasks.Notify) -> Bo
       and (problem is none) == is_heard(polls, stream.stale_after)
   }
 
-  // So is the registry, along with the counts that a new report left, and this stream's own
+  // So is the registry, along with the streaks that a new report left, and this stream's own
   // settings.
   claim before record(recorded, heard, window, needs) {
     recorded == key
@@ -244,7 +249,7 @@ fn poll_until_halted(stream: Stream, channel: Channel?, key: tasks.Notify) -> Bo
   var counted_at = MonotonicTime.distant_past()
   loop {
     invariant counted.describe(reports_so_far(), stream.thresholds)
-    invariant channel is not none or not counted.have_reached(stream.window)
+    invariant channel is not none or not counted.have_reached(stream.window) or is_too_soon()
     invariant not is_halted() and not is_too_late()
     invariant Counts.add.calls.size == reports_so_far().size
     invariant identical(recent.reports, reports_so_far()[max(0, reports_so_far().size - 64)..])
@@ -473,9 +478,25 @@ spec fn has_degraded(stream: Stream) -> Bool {
 
 spec fn is_halted() -> Bool { record returned :halted(_) }
 
-// Whether its handler should be started. With no channel, that takes only a full bad window.
+// Whether its handler should be started. With no channel, that takes only a full bad window since
+// any clear.
 spec fn is_due(stream: Stream, channel: Channel?) -> Bool {
-  is_halted() or (channel is none and has_degraded(stream) and not is_too_late())
+  is_halted()
+    or (channel is none and has_degraded(stream) and not is_too_soon() and not is_too_late())
+}
+
+// Whether its last counted report left it with less than a window of them since a clear.
+spec fn is_too_soon() -> Bool {
+  was_last_too_soon(Registry.record.calls.map(call => (call.args.heard, call.result)))
+}
+
+spec fn was_last_too_soon(recorded: [(Heard, Verdict?)]) -> Bool {
+  (heard, verdict) = recorded.last() else return false
+  if heard is :counted(_) {
+    verdict == :too_soon
+  } else {
+    was_last_too_soon(recorded[..recorded.size - 1])
+  }
 }
 
 // Whether the stream was unregistered, or the monitor stopped, before a poll could be recorded.

@@ -14,7 +14,7 @@ pub type Window = Int where it >= 1
 // round-trip time.
 pub data Counts { loss: Count = 0, round_trip: Count = 0 }
 
-internal type Count = Int where it >= 0
+type Count = Int where it >= 0
 
 fn Thresholds.round_trip_ms(self) -> F64 { F64(@round_trip.micros()) / 1000.0 }
 
@@ -32,7 +32,7 @@ internal fn Counts.have_reached(self, window: Window) -> Bool {
 }
 
 // What the counts would be if only this many of the latest reports had been counted.
-internal fn Counts.of_latest(self, reports: Count) -> Counts {
+internal fn Counts.of_latest(self, reports: Size) -> Counts {
   Counts { loss: min(@loss, reports), round_trip: min(@round_trip, reports) }
 }
 
@@ -62,4 +62,21 @@ internal spec fn Counts.describe(self, reports: [Report], thresholds: Thresholds
     and every i in size - @round_trip..size { is_slow(reports[i], thresholds) }
     and (@loss == size or not is_lossy(reports[size - @loss - 1], thresholds))
     and (@round_trip == size or not is_slow(reports[size - @round_trip - 1], thresholds))
+}
+
+// So a cleared stream has the counts of one that has only had the reports since, and they reach its
+// window just when those end with a full bad one.
+pub proof fn counts_start_afresh(
+  streaks: Counts,
+  reports: [Report],
+  since: Size,
+  thresholds: Thresholds,
+  window: Window,
+) {
+  require streaks.describe(reports, thresholds), since <= reports.size
+
+  spec fresh = reports[reports.size - since..]
+
+  claim streaks.of_latest(since).describe(fresh, thresholds)
+  claim is_degraded(fresh, thresholds, window) == (since >= window and streaks.have_reached(window))
 }

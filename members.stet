@@ -5,7 +5,7 @@
 must only panic explicitly
 
 import tasks { Notify }
-import ./counts { Count, Counts, Window }
+import ./counts { Counts, Window }
 
 pub type State = watching | held | halted | stopped
 pub data Status { state: State, counts: Counts }
@@ -35,8 +35,8 @@ data Member {
   channel: Notify?,
   order: Int,
   streaks: Counts = Counts {},
-  since_clear: Count? = none,  // how many reports have been counted since it was last cleared
-  has_report: Bool = false,    // whether its last finished poll brought one
+  since_clear: Size? = none,  // how many reports have been counted since it was last cleared
+  has_report: Bool = false,   // whether its last finished poll brought one
   is_held: Bool = false,
 }
 
@@ -46,6 +46,13 @@ fn Member.counts(self) -> Counts {
 
 // This goes by the streaks, since a clear mustn't make a member ready.
 fn Member.is_ready(self) -> Bool { @has_report and not @streaks.have_reached(1) }
+
+fn Member.hear(edit self, heard: Heard) {
+  @has_report = heard is not :nothing
+  :counted(latest) = heard else return
+  @streaks = latest
+  if edit @since_clear is some(reports) { reports += 1 }
+}
 
 // Anyone may still have a copy of a registration that has ended, so its last status is kept for
 // good. The commonest one is left out of `ended`, so that healthy streams come and go for free.
@@ -123,16 +130,29 @@ pub fn Members.record(
 ) -> Verdict {
   spec was = (old self).status(key)
   spec backups = others_ready(old @live, key)
+  spec since = (old @live).get(key)?.since_clear
+  spec is_too_soon = since is some(reports) and reports + 1 < window
 
   // No stream is halted unless enough of the others are ready, and they're still ready afterward.
   claim if result is :halted(_) { backups >= needs }
   claim are_others_unchanged(old self, self, key)
 
-  // It's halted, or else held, just when its own counted report leaves a full bad window.
+  // After a clear, it takes a full window of reports since then to hold or halt it.
+  claim if @status(key).state != was.state and @status(key).state is :held | :halted {
+    heard.fills(window) and (since is some(reports) and reports + 1 >= window or since is none)
+  }
+
+  claim (result is :too_soon)
+    == (was.state is :watching | :held and heard is :counted(_) and is_too_soon)
+
+  // It's halted, or else held, just when its own counted report leaves a full bad window. Until it
+  // has had a window of reports since a clear, it stays as the clear left it.
   claim if was.state is :halted | :stopped {
     identical(self, old self)
   } else if heard is :counted(latest) {
-    state: State = if not heard.fills(window) {
+    state: State = if is_too_soon {
+      was.state
+    } else if not heard.fills(window) {
       :watching
     } else if backups >= needs {
       :halted
@@ -140,7 +160,14 @@ pub fn Members.record(
       :held
     }
 
-    @status(key) == Status { state, counts: latest }
+    now = @status(key)
+    now.state == state
+      and if since is some(reports) {
+        now.counts.loss == min(latest.loss, reports + 1)
+          and now.counts.round_trip == min(latest.round_trip, reports + 1)
+      } else {
+        now.counts == latest
+      }
   } else {
     @status(key) == was
   }
@@ -155,16 +182,25 @@ pub fn Members.record(
       and member.has_report == (heard is :counted(_) | :repeat)
   }
 
+  // Only a counted report moves its streaks, or adds to the reports since a clear.
+  claim if @live.get(key) is some(member) and (old @live).get(key) is some(earlier) {
+    if heard is :counted(latest) {
+      member.streaks == latest
+        and if since is some(reports) {
+          member.since_clear is some(now) and now == reports + 1
+        } else {
+          member.since_clear is none
+        }
+    } else {
+      member.streaks == earlier.streaks and member.since_clear == since
+    }
+  }
+
   edit member = @live.get(key) else return :too_late
-  member.has_report = heard is not :nothing
-  if heard is :counted(latest) { member.streaks = latest }
+  member.hear(heard)
   set_ready(edit @ready, member.channel, key, member.is_ready())
   if heard is not :counted(_) { return :unchanged }
-
-  if edit member.since_clear is some(reports) {
-    reports += 1
-    if reports < window { return :too_soon }
-  }
+  if member.since_clear is some(reports) and reports < window { return :too_soon }
 
   was_held = member.is_held
   member.is_held = member.streaks.have_reached(window)
@@ -183,6 +219,26 @@ pub fn Members.record(
 }
 
 pub fn Members.clear(edit self, key: Notify) -> Clearing {
+  spec was = (old self).status(key)
+
+  // A live stream is watched from zero, and keeps its place. Any other is left as it is.
+  claim if (old @live).get(key) is some(earlier) {
+    @status(key) == Status { state: :watching, counts: Counts { loss: 0, round_trip: 0 } }
+      and @live.get(key) == Member { ..earlier, since_clear: 0, is_held: false }
+  } else {
+    identical(self, old self)
+  }
+
+  claim match result {
+    :cleared => was.state is :watching
+    :ended_hold(name) => was.state is :held and (old @live).get(key)?.name == name
+    :too_late => was.state is :halted | :stopped
+  }
+
+  // It makes no member ready or unready, and changes no other stream.
+  claim identical(@ready, old @ready)
+  claim are_others_unchanged(old self, self, key)
+
   edit member = @live.get(key) else return :too_late
   was_held = member.is_held
   member.since_clear = 0
