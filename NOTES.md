@@ -62,5 +62,7 @@
 - Two ready members with one name are both counted, and the channel gives that name twice.
 - A channel isn't tied to a monitor. Members from several monitors stand in for one another.
 - A clear doesn't start `stale_after` again, so clearing can't hide a frozen relay.
+- If a clear on one core ends a hold just as it begins on another, their lines may be logged in either
+  order.
 - A member's last counted report decides whether it's ready even if that came before a clear. So a
   repeat doesn't make a cleared member ready if that report was bad in both ways.

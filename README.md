@@ -30,6 +30,7 @@ limits still hold it, so list your relays there, as in `may connect to 127.0.0.1
 | `monitor(body)` | Runs `body`, and returns once that has returned and every stream is halted or unregistered. A failure in `body` stops all polling. So does a cancel, once `body` has returned. |
 | `register(stream)` | Starts polling at once, in the background. Call it at any time inside `monitor`, even from a handler. |
 | `registration.unregister()` | Stops polling a stream without halting it. `register` returns the registration. |
+| `registration.clear()` | [Clears](#clearing) a stream's counts once you've repaired it. Gives false if it's halted or stopped. |
 | `Channel(name, needs)` | Makes a channel, inside `monitor` or outside it. `needs` is at least 1, and 1 unless given. |
 | `register(stream, channel)` | Registers a stream as a member of that channel. |
 | `registration.status()` | Gives its `state`, which is `:watching`, `:held`, `:halted` or `:stopped`, and its `counts`, of `loss` and `round_trip`. |
@@ -79,22 +80,39 @@ fn main() {
   least `needs` others are ready. Otherwise it's *held*: its handler isn't called, and its polling and
   counting go on. A held stream keeps the monitor running until you unregister it.
 - Only a member's own counted reports decide that, one at a time. One that resets either count ends
-  a hold. Another member's becoming ready doesn't.
+  a hold, and so does a clear. Another member's becoming ready doesn't.
 - A handler should ask `ready()` before it waits, since the others may degrade meanwhile. If monitors
   on several cores share the channel, the list may be empty even then.
 
-The log gets one line when a hold begins, and one when a report ends it.
+The log gets one line when a hold begins, and one when a report or a clear ends it.
 
     breaker: holding main: news has 0 ready and needs 1
     breaker: no longer holding main: it has improved
     breaker: no longer holding main: it's halted
+    breaker: no longer holding main: its counts were cleared
 
 States and channels are kept in memory, behind the port `breaker.Registry`, which has a default. If a
-function of yours has a `uses` list and registers, unregisters or asks, list that port there. Code
-that gets no defaults, such as an export, writes `with breaker.Registry = breaker.InMemory.new()`.
+function of yours has a `uses` list and registers, unregisters, clears or asks, list that port there.
+Code that gets no defaults, such as an export, writes `with breaker.Registry = breaker.InMemory.new()`.
 
 A channel keeps nothing of a member that has left. But a registration can be asked for ever, so one
 that ends halted, or with a count above zero, keeps about 60 bytes until your program exits.
+
+## Clearing
+Once you've lowered a stream's bitrate or rerouted it, call `registration.clear()`, so that its
+earlier bad reports no longer count against it. You can do that at any time, even in a handler or
+after `monitor` has returned. It never waits or dials.
+
+- A watching or held stream is at once watching, with counts of 0 and 0, and the call gives true. A
+  halted or stopped one is left as it is, and the call gives false.
+- Only reports counted since the latest clear make up its window. So it's neither halted nor held
+  until a full window of those have all been bad in both ways. The first may come from a poll that
+  was already under way.
+- A [repeat](#reports) is still a repeat, even of a report from before the clear, and isn't counted.
+- Its polls keep their times. A member keeps its place in its channel, and is ready just if it was
+  before, until its next poll finishes.
+- A clear that ends a hold is logged at once, so a `uses` list needs `Log` too. No other clear is
+  logged, and a gap in the reports that's already logged isn't logged again.
 
 ## Reports
 An endpoint answers a GET with a 2xx and JSON like this. Other fields are ignored. But a body that
@@ -157,8 +175,9 @@ These are proved, for any settings and any answers from the endpoint.
 
 | What's proved | Where the proof stops |
 |-|-|
-| A stream is halted only when its latest full window of counted reports were all excessive in both ways, and at most once. With no channel it's halted as soon as they are, unless it has been stopped. Polls that brought no report, and repeats of a numbered one, play no part. | "Halted" means that the step which starts its handler is taken. |
-| A member is halted just when its own counted report leaves a full bad window while enough others are ready. With too few it's held, until such a report or one that resets a count. No member's poll or leaving changes another's state, counts or readiness. | This is proved of the registry's rules, and it's proved that the polling gives the registry every poll, with the true counts and settings. The calls that pass those on, that put a stream in its channel and that stop it are only tested. So is the lock that takes reports one at a time. |
+| A stream is halted only when its latest full window of counted reports were all excessive in both ways, and at most once. With no channel it's halted as soon as they are, unless it has been stopped or has had less than a window of reports since a clear. Polls that brought no report, and repeats of a numbered one, play no part. | "Halted" means that the step which starts its handler is taken. The polling takes the registry's word on a clear, which the row on clearing covers. |
+| A member is halted just when its own counted report leaves a full bad window since any clear, while enough others are ready. With too few it's held, until such a report, one that resets a count, or a clear. No member's poll or leaving changes another's state, counts or readiness. | This is proved of the registry's rules, and it's proved that the polling gives the registry every poll, with the true counts and settings. The calls that pass those on, that put a stream in its channel and that stop it are only tested. So is the lock that takes reports one at a time. |
+| A clear leaves a watching or held stream watching, with counts of 0 and 0, and a halted or stopped one as it was. The stream is then neither halted nor held until a full window of reports counted since have all been bad in both ways, and its counts go by those reports alone. A clear changes no member's readiness or place, and no other stream's state or counts. It gives true just if the stream was watching or held, and logs one line just if that ended a hold. | This is proved of the registry's rules, one call at a time, and of what `clear` does with the registry's answer. The calls that pass a clear on, and the lock that keeps it apart from a report, are only tested. So is what the line says, and that a clear doesn't wait or move a poll. |
 | A channel gives as many names as it has ready members, and each is a ready member's. A poll or a stop leaves a halted or stopped stream's state and counts as they were. | The order of the names, and that none is given in place of another, is only tested. So are the calls that pass the answers on. |
 | A member's polling logs one line when a hold begins and one when a report ends it, each after any line that reports have resumed, and no others about holds. | What the lines say is only tested. |
 | Each report is counted once, unless it's a repeat. A numbered report that's among the last 64 counted is never counted again. | |
@@ -178,7 +197,7 @@ stream keys out of the log, and that one stream's trouble doesn't delay another'
 include plain models of streams and channels on generated scripts, simulated lost calls, panics and
 races, the real HTTP client on a simulated network, 400 streams over real connections, 40 endpoints
 that send 16 MB each, generated handlers during a stop, a stop with 5,000 handlers at work, and a
-channel whose 5,000 members degrade at once.
+channel whose 5,000 members degrade at once and are then cleared.
 
 Two things are checked at run time. A report whose readings are out of range is malformed. A
 stream's or a channel's setting that's out of range panics, wherever the compiler can't prove that
