@@ -1,6 +1,5 @@
 // Compares channels with a plain reading of their rules, on generated scripts.
 
-import arrays
 import breaker { Channel, Endpoints, Reply, State, Status, Stream }
 import system { FakeLog }
 import tasks
@@ -15,7 +14,7 @@ type Small = Int where 1 <= it <= 2
 type Rounds = List<[Step; 4]> where it.size <= 12
 
 // After a member's step, any one of the members may be cleared.
-data Turn { step: Step, cleared: Index? }
+data Turn { step: Step, cleared: Index? = none }
 type Index = Int where 0 <= it <= 3
 type Turns = List<[Turn; 4]> where it.size <= 12
 
@@ -159,7 +158,12 @@ test "a channel's members are ready, held and halted just when the model says" (
   window: Small,
   needs: Small,
 ) {
-  turns = rounds.map(steps => arrays.map(steps, step => Turn { step, cleared: none }))
+  turns = rounds.map(steps => [
+    Turn { step: steps[0] },
+    Turn { step: steps[1] },
+    Turn { step: steps[2] },
+    Turn { step: steps[3] },
+  ])
   expect_as_modeled(turns, window, needs)
 }
 
