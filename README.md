@@ -171,26 +171,59 @@ it halts `degraded` and `flaky` within five seconds, and watches the others unti
     RELAY_URL=http://127.0.0.1:8750 tmp/demo healthy hiccup degraded flaky
 
 ## What's proved, and what's tested
-These are proved, for any settings and any answers from the endpoint.
+The package has two halves. Each stream's *polling* fetches and counts its reports. The *registry*
+keeps every stream's state, and decides on holds, halts and clears. Each half is proved by itself, for
+any settings and any answers from the endpoint. **The calls that join them are only tested.**
 
-| What's proved | Where the proof stops |
-|-|-|
-| A stream is halted only when its latest full window of counted reports were all excessive in both ways, and at most once. With no channel it's halted as soon as they are, unless it has been stopped or has had less than a window of reports since a clear. Polls that brought no report, and repeats of a numbered one, play no part. | "Halted" means that the step which starts its handler is taken. The polling takes the registry's word on a clear, which the row on clearing covers. |
-| A member is halted just when its own counted report leaves a full bad window since any clear, while enough others are ready. With too few it's held, until such a report, one that resets a count, or a clear. No member's poll or leaving changes another's state, counts or readiness. | This is proved of the registry's rules, and it's proved that the polling gives the registry every poll, with the true counts and settings. The calls that pass those on, that put a stream in its channel and that stop it are only tested. So is the lock that takes reports one at a time. |
-| A clear leaves a watching or held stream watching, with counts of 0 and 0, and a halted or stopped one as it was. The stream is then neither halted nor held until a full window of reports counted since have all been bad in both ways, and its counts go by those reports alone. A clear changes no member's readiness or place, and no other stream's state or counts. It gives true just if the stream was watching or held, and logs one line just if that ended a hold. | This is proved of the registry's rules, one call at a time, and of what `clear` does with the registry's answer. The calls that pass a clear on, and the lock that keeps it apart from a report, are only tested. So is what the line says, and that a clear doesn't wait or move a poll. |
-| A channel gives as many names as it has ready members, and each is a ready member's. A poll or a stop leaves a halted or stopped stream's state and counts as they were. | The order of the names, and that none is given in place of another, is only tested. So are the calls that pass the answers on. |
-| A member's polling logs one line when a hold begins and one when a report ends it, each after any line that reports have resumed, and no others about holds. | What the lines say is only tested. |
-| Each report is counted once, unless it's a repeat. A numbered report that's among the last 64 counted is never counted again. | |
-| The handler's run calls the handler exactly once. | Starting that run, and the run that polls with the stream that was registered, is only tested. So are the two one-line functions, `halt` and `call_handler`, whose calls the claims count. |
-| A stream's polling dials only its own endpoint, and never after the stream is halted. | It doesn't cover what a handler or a provider of your own dials, or another registration. |
-| Each count moves by its own reading alone. | |
-| A poll dials at most once, and brings a report just if the answer's body was one. So an endpoint that's down or sends nonsense changes neither count, and that alone never halts a stream. | Which bodies are reports, and what they say, is only tested. A poll that's cut off by a panic or a cancel brings no report, whatever the answer was. That nothing else cuts one off is only tested. |
-| A body over 262,144 bytes is never parsed as a report, whichever provider brought it, and changes neither count. | That the log says it's too large, and that other streams' polls stay on time, is only tested. |
-| The polling of a stream that hasn't degraded is only given up when a poll or a pause says that it was canceled, or the registry that it was stopped. The same goes for a held one. Polls and pauses are given the stream's own timeout and interval. | That they keep to those times, and only say so after a real cancel, is only tested. |
-| A stream's polling logs one line when its polls stop bringing reports, one when they bring them again, and none in between. A repeat brings none just if it arrived `stale_after` or longer after the last counted report. So a relay that keeps repeating a numbered report is logged once, unless a gap was logged already. | What the lines say, and that a report's time of arrival is read from the clock, is only tested. A provider may log lines of its own, as the HTTP client does when a call fails. |
-| The default provider asks the HTTP client for one GET of the endpoint, with no redirects, no time limit of its own and a body of up to 262,144 bytes. It passes on the body of any 2xx response that the client gives it, and of nothing else. | What the client does with that request is only tested. A provider of your own isn't covered. |
+Counting and halting:
+- Each count moves by its own reading alone.
+- Every report that a poll brings is counted once, unless it's a repeat. A numbered report that's
+  among the last 64 counted is never counted again. One with no number is counted at every poll.
+- An endpoint that's down, sends nonsense or sends over 262,144 bytes changes neither count, and that
+  alone never halts a stream. A body over that size is never parsed, whichever provider brought it.
+- A stream is halted at most once, and only when its latest full window of counted reports were all
+  bad in both ways.
+- With no channel, the registry halts it as soon as that happens, counting only reports since any clear.
+- Once the polling hears of the halt, it asks once for the handler to be started. The background task
+  that's started for it calls the handler exactly once.
 
-A claim that something *does* happen leaves out a run that panics or never ends.
+Channels and clearing, in the registry:
+- A member is halted just when its own counted report leaves a full bad window since any clear, while
+  enough others are ready. With too few it's held, until it's halted or cleared, or a count is reset.
+- A clear leaves a watching or held stream watching, with counts of 0 and 0, and gives true. Its counts
+  then go by later reports alone, and it takes a full bad window of those to halt or hold it.
+- A clear changes no member's readiness or place. It gives false for a halted or stopped stream.
+- A halted or stopped stream keeps its state and counts.
+- Polling, clearing or stopping one stream never changes another's state, counts or readiness.
+- A channel gives as many names as it has ready members, and each is a ready member's. Their order,
+  and that none is given in place of another, is only tested.
+
+Polling:
+- It tells the registry of every poll, with the true counts and settings.
+- It calls `fetch` at most once a poll, only for its own endpoint, and never after the stream is halted.
+- It goes on until the stream is halted or stopped, or a poll or the pause after one is canceled. Those
+  are given the stream's own `timeout` and `interval`.
+- The default provider asks the HTTP client for one GET, with no redirects, no time limit of its own
+  and a body of up to 262,144 bytes. It passes on the body of any 2xx, and of nothing else.
+
+The log:
+- It gets one line when a stream's reports stop, one when they resume, and none about that in between.
+  Stale repeats count as a stop, so a relay that keeps repeating a numbered report is logged once.
+- It gets one line when a hold begins, and one when a report or a clear ends it. A poll's line about a
+  hold comes after any line that reports have resumed.
+
+These are only tested, though the rules above rely on them:
+- That polls, clears, stops and questions reach the registry one at a time, and that its answers come
+  back unchanged. So it's only tested that a halt in the registry always reaches your handler.
+- That `register` starts polling the stream that you gave it, in its channel, and that the handler's
+  task is started. That includes the one-line functions `halt` and `call_handler`.
+- Which bodies are reports, and the readings and `sequence` that are found in them.
+- Timing: that polls keep their times, that a clear doesn't wait, and when a report is taken to arrive.
+- That a poll is only cut off by a panic or a real cancel. One that's cut off brings no report.
+- What the log's lines say, and what the HTTP client does with a request.
+
+A proof that something *does* happen leaves out code that panics or never ends. No proof covers what a
+handler or a provider of your own dials or logs, or the lines that the HTTP client logs.
 
 These are only tested too: unregistering, stopping the monitor, a handler's 5 s to finish, keeping
 stream keys out of the log, and that one stream's trouble doesn't delay another's polls. The tests
