@@ -61,3 +61,61 @@ README.md said that a stream with no channel is proved to be halted as soon as i
 `InMemory.record` changed to answer `:too_soon` in place of `:halted`, so that no handler ever runs,
 `stet prove` still passed. It also said that each report is counted once, which is so only of numbered
 ones. The next commit corrects both.
+
+## 2027-01-07, a second review, at e0cf844
+I looked where the first didn't, and found one bug. The code is the same, so its two are still open.
+
+### Bug
+1. **A stream that a background run registers as the monitor stops is polled and can be halted, and
+   `monitor` doesn't return.**
+   - Input: a stream is halted at once, and its handler arranges to watch it again after a rest. The
+     monitor's body then fails at 2 s.
+     ```stet
+     fn retry_later(name: Str) {
+       _ = runs.start(() => {
+         _ = tasks.sleep(30s)
+         _ = breaker.register(stream(name))
+       })
+     }
+     ```
+   - Right answer: `monitor` fails at 2 s, and nothing more is dialed or halted. That's rule 7 in
+     NOTES.md, and README.md's "A failure in `body` stops all polling". README.md allows `register` at
+     any time inside `monitor`, and forbids only `runs.stop_all` and `runs.after_each_turn`.
+   - What it did, in a built program: the stop cut the sleep short, and the stream was dialed every
+     second from then on, with nothing logged. With a bad endpoint, its handler ran 2 s after the
+     failure. With a good one, `monitor` still hadn't returned when I killed the program at 10 s.
+   - In tests, the same happens on a cancel, and when the body starts the run. It doesn't if the handler
+     has those two lines itself, or if the run registers only when its sleep gives `:woke`.
+
+### For the owner to decide
+- **An HTTPS relay that gives no length may never have its stream halted.** Python's `http.server` under
+  `ssl` sent a whole bad report with a 200 and no `content-length`, and closed without TLS's closing
+  message. Seven polls counted nothing. Over plain HTTP it's halted after three, and curl accepts it.
+  HTTP's standard calls such a body incomplete, but a report that's cut short wouldn't parse anyway.
+  The log says to set `Request.allow_close_delimited`, which takes a provider of one's own.
+- **Viewers can be moved to a backup that's losing everything.** `backup` sent 1.0 and 20 ms, which is
+  ready by the rule. `main`, at 0.06 and 301 ms, was halted, and `ready()[0]`, as in README.md, gave
+  `backup` ahead of a `spare` that was good.
+- **A handler that computes without waiting holds up every stream,** though rule 6 makes no exception.
+  One that was busy for 6 s left another stream undialed for those 6 s, and its halt came 5 s late.
+- **A handler's panic inside a `shared` type's edit ends the whole program.** That's Stet's rule, but
+  NOTES.md says that a panic in a handler ends only that handler.
+- **A registration that's asked under another `Registry` gets a wrong answer, with no warning.** One that
+  was halted with 1 and 1 gave `:stopped` with 0 and 0. README.md has an export make a new one, so two
+  exports that share a registration could meet this.
+
+### What else I tried, and found right
+- HTTPS: a healthy stream beside 500 that hang, 2,000 healthy ones, and the TLS helper killed meanwhile.
+- Reused connections: a bad answer just after a timeout, an unasked one on an idle connection, and a
+  close as the next request arrives. No stream got another's report, or lost a poll.
+- Lone surrogates, huge numbers and repeated names in ignored fields, and an escaped field name. A stream
+  key in a malformed body's names or values stayed out of the log.
+- The demo with odd names (`a b`, `live/news`, `100%`, `..`), and a base address with a path or a query.
+- A handler's tasks, isolated calls and time limits during a stop, and a handler that begins long after
+  a deadline while the body is busy. All finished within their 5 s.
+- Intervals of 1 µs, and 200,000 streams at once. Stopping is slow at that size (0.2 s for 20,000, 2 to
+  7 s for 100,000, 46 s for 200,000), but 100,000 bare runs with no breaker took 5 s too.
+- As an importer: `uses` lists, a provider that wraps `OverHttp`, the fakes with `forever`, and
+  `stet prove deps`. `stet release` passes on the package.
+
+I didn't try a slow name server, and didn't check what's called proved, which this issue left out.
