@@ -1,12 +1,15 @@
-// Stopping the monitor while handlers are at work.
+// Stopping the monitor while handlers and background runs are at work.
 
 import breaker { Endpoints, Stream }
+import runs
 import sim
 import tasks
-import ./helpers { FakePlayer, Player, bad, endpoint, stream }
+import ./helpers {
+  Book, Entries, FakePlayer, Player, bad, endpoint, good, monitor_for, status, status_of, stream,
+}
 
 with breaker
-with Player = FakePlayer {}
+with Player = FakePlayer {}, Book = Entries {}
 
 type Shutdown {}
 
@@ -23,6 +26,8 @@ fn monitor_until(time: Duration, does_fail: Bool, body: scope fn()) {
   })
 }
 
+fn dials_of(name: Str) -> Int { Endpoints.dial_count(endpoint(name)) }
+
 test "a cancel stops the polling only once the body has returned" {
   sim.set_max_delay(0ms)
   tasks.limit_waits(1.5s, () => breaker.monitor(() => {
@@ -33,6 +38,50 @@ test "a cancel stops the polling only once the body has returned" {
 
   _ = tasks.sleep(1m)
   expect Endpoints.dial_count(endpoint("a")) == 5
+}
+
+fn register_again_after(time: Duration) {
+  _ = runs.start(() => {
+    _ = tasks.sleep(time)
+    Book.put("again", breaker.register(stream("again", 3)))
+  })
+}
+
+// It's halted at once, and its handler starts that work.
+fn register_first(time: Duration) {
+  Endpoints.script(endpoint("first"), [bad])
+  _ = breaker.register(Stream { ..stream("first", 1), halt: () => register_again_after(time) })
+}
+
+test "a stream that a background run registers as the monitor stops is never dialed" {
+  (does_fail, is_from_handler) = (each(false, true), each(false, true))
+  sim.set_max_delay(0ms)
+
+  // The bad reports at the end keep a failing test from running forever.
+  Endpoints.script(endpoint("again"), List.filled(10, each(good, bad)) + List.filled(3, bad))
+  started = Clock.monotonic()
+  simulate(only: [], () => monitor_until(2s, does_fail, () => {
+    if is_from_handler { register_first(30s) } else { register_again_after(30s) }
+  }))
+
+  expect Clock.monotonic() - started == 2s
+  expect dials_of("again") == 0 and Player.halted.is_empty()
+  expect status_of("again") == status(:stopped, 0, 0)
+}
+
+test "a background run keeps the monitor running, and so does the stream that it registers" {
+  Endpoints.script(endpoint("again"), List.filled(9, bad))
+  started = Clock.monotonic()
+  (_, dials) = tasks.all(
+    () => monitor_for(1m, () => register_first(3s)),
+    () => [2.9s, 200ms, 1s].map(time => {
+      _ = tasks.sleep(time)
+      dials_of("again")
+    }),
+  )
+
+  expect dials == [0, 1, 2] and dials_of("again") == 3
+  expect Clock.monotonic() - started == 5s and Player.halted == ["again"]
 }
 
 type Seconds = Int where 0 <= it <= 6
