@@ -20,7 +20,7 @@
 5. A halted stream's handler runs exactly once, and its endpoint isn't dialed again.
 6. Trouble with one stream's endpoint or handler doesn't hold up or halt another stream, except that
    a channel holds a stream while too few of its other members are ready.
-7. Once the monitor has stopped, no stream is polled and no handler begins.
+7. Once the monitor has stopped, no stream is polled and no handler begins, whoever registered it.
 8. A numbered report that's among my stream's last 64 counted is never counted again.
 9. If my stream's relay keeps repeating itself, the log tells me, once.
 10. A stream in my channel is never halted unless enough of the others are ready at that moment,
@@ -48,8 +48,8 @@
 - A handler doesn't begin once its stream is unregistered. One that has begun isn't interrupted by
   that, and has 5 s to finish if the monitor is canceled or fails. A panic in the monitor's body ends
   it at once.
-- A stream that a handler registers after the monitor has stopped is stopped from the start, and is
-  never polled.
+- A stream that a handler registers after the monitor has stopped is stopped from the start. One that
+  a background run registers then may be watching for an instant, though it's never polled.
 - A panic in a handler ends only that handler, which isn't run again. A panic in a poll counts as an
   unreachable endpoint, and the polling goes on.
 - A gap in the reports gets one line, with its first reason. So there's no second line if an endpoint

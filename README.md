@@ -43,6 +43,13 @@ stopped if it was unregistered first, or the monitor stopped. Either way it keep
 Inside `monitor`, whether in its body, a handler or a provider, **don't call `runs.stop_all` or
 `runs.after_each_turn`.** The monitor stops its streams with those. The first would silently end the
 polling of every stream, and the second could let a stream be polled after the monitor has stopped.
+**Nor should you register inside a `runs.scope` of your own,** since the stream would belong to that
+scope, where a stop may not reach it. You can nest a `monitor`, which stops when its caller is canceled.
+In a handler, that's once its 5 s to finish are up.
+
+A stream that's registered once the monitor has stopped is never polled, whether a handler or your own
+background work (`runs.start`) registered it. It ends up stopped, with counts of 0 and 0. A stop cancels
+such work, and `monitor` waits for it to end. Work that you start after the stop may not be canceled.
 
 A `Stream` also has an `interval` between polls (1 s), a `timeout` for each (5 s), and `stale_after`,
 which is how long it may go without a new report before repeats are logged (30 s). Each is more than
@@ -229,7 +236,7 @@ These are only tested too: unregistering, stopping the monitor, a handler's 5 s 
 stream keys out of the log, and that one stream's trouble doesn't delay another's polls. The tests
 include plain models of streams and channels on generated scripts, simulated lost calls, panics and
 races, the real HTTP client on a simulated network, 400 streams over real connections, 40 endpoints
-that send 16 MB each, generated handlers during a stop, a stop with 5,000 handlers at work, and a
+that send 16 MB each, generated handlers and background work during a stop, a stop with 5,000 handlers at work, and a
 channel whose 5,000 members degrade at once and are then cleared.
 
 Two things are checked at run time. A report whose readings are out of range is malformed. A

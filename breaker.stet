@@ -93,12 +93,34 @@ pub type Registration { key: tasks.Notify }
 // been halted or unregistered. If `body` fails, all polling stops. So it does if the caller is
 // canceled, once `body` has returned.
 pub fn monitor<E>(body: scope fn() fails E) fails E uses tasks {
-  runs.scope(() => {
-    body() catch e {
-      runs.stop_all()  // Otherwise the failure would wait for every healthy stream, forever.
-      fail e
-    }
-  })
+  // A cancel stops the runs without telling any code in the scope, so a task outside it listens.
+  with Cancel = CancelFlag {} {
+    tasks.cancel_when(
+      () => runs.scope(() => run_body(body)),
+      () => {
+        _ = tasks.sleep(forever)
+        Cancel.note()
+      },
+    )
+  }
+}
+
+shared port Cancel = CancelFlag { note, has_come }
+
+type CancelFlag { is_set: Bool = false }
+
+fn CancelFlag.note(edit self) { @is_set = true }
+fn CancelFlag.has_come(self) -> Bool { @is_set }
+
+fn run_body<E>(body: fn() fails E) fails E {
+  body() catch e {
+    refuse_new_streams()
+    runs.stop_all()  // Otherwise the failure would wait for every healthy stream, forever.
+    fail e
+  }
+
+  // From now on a cancel is a stop, and new streams are refused after that too.
+  runs.after_each_turn(_ => if Cancel.has_come() { runs.stop_all() })
 }
 
 // Starts to poll a stream's endpoint in the background. Call it at any time inside `monitor`, even
@@ -123,7 +145,8 @@ pub fn register(take stream: Stream, channel: Channel? = none) -> Registration
 
 // Returns false if the stream has been unregistered already, or the monitor has stopped.
 fn wait_to_begin() -> Bool {
-  // Until a run has waited, a panic in it would end the caller too.
+  // Until a run has waited, a panic in it would end the caller too. This also lets `monitor` note
+  // a cancel that has only just come.
   if not pause(0s) { return false }
 
   // This sets off `refuse_new_streams`. It comes after the pause so that streams which were
@@ -133,7 +156,7 @@ fn wait_to_begin() -> Bool {
   true
 }
 
-// A stop only reaches the runs that there are, and a handler that's finishing may register more.
+// A stop only reaches the runs that there are, and any that's finishing may register more.
 fn refuse_new_streams() { runs.after_each_turn(_ => runs.stop_all()) }
 
 // Stops the polling without halting the stream, as when its broadcast has ended. It does nothing

@@ -131,3 +131,29 @@ test "whatever handlers do, nothing is dialed or halted after a stop, and it tak
   expect dials_and_halts() == at_stop
   expect Clock.monotonic() - started <= stop + 5s
 }
+
+test "a monitor hides no deadline from its body, and one that ends by itself isn't cut short" {
+  Endpoints.script(endpoint("a"), [bad, bad])
+  expect tasks.within(1m, () => breaker.monitor(() => { _ = breaker.register(stream("a", 2)) }))
+    is :whole(_)
+  simulate(only: [], () => tasks.limit_waits(1s, () => breaker.monitor(() => {
+    expect tasks.sleep(1h) is :timed_out
+  })))
+}
+
+fn monitor_briefly() { monitor_until(1s, false, () => register_again_after(30s)) }
+
+test "the cancel of a monitor inside another refuses only its own streams" {
+  for name in ["a", "b"] { Endpoints.script(endpoint(name), [bad]) }
+  expect monitor_for(1m, () => {
+    _ = breaker.register(Stream {
+      ..stream("a", 1),
+      halt: () => {
+        monitor_briefly()
+        _ = breaker.register(stream("b", 1))
+      },
+    })
+  })
+
+  expect Player.halted == ["b"] and dials_of("again") == 0
+}
