@@ -96,6 +96,24 @@ test "a ready member that's cleared stays ready, and keeps its place" {
   expect Player.halted == ["main at 2s, ready: backup spare"] and Log.lines.is_empty()
 }
 
+test "a clear doesn't make a lossy member ready, and one that's only slow will do" {
+  script("main", [(20, bad)])
+  script("backup", [(20, lossy)])
+  script("spare", [(20, :report(0.05, 900ms))])
+  news = Channel("news")
+  _ = monitor_for(5s, () => {
+    join(news, "main")
+    wait_until(0.5s)
+    join(news, "backup")
+    wait_until(0.6s)
+    join(news, "spare")
+    wait_until(1.7s)
+    expect clear("backup")
+  })
+
+  expect Player.halted == ["main at 2s, ready: spare"] and Log.lines.is_empty()
+}
+
 fn holding(name: Str) -> Text { "breaker: holding {name}: news has 0 ready and needs 1" }
 fn cleared(name: Str) -> Text { "breaker: no longer holding {name}: its counts were cleared" }
 

@@ -103,6 +103,21 @@ test "a stream is held while its backup is unreachable" {
   ]
 }
 
+test "a stream is held while its backup is losing everything, however fast that answers" {
+  script("main", [(20, :report(0.06, 301ms))])
+  script("backup", [(4, :report(1.0, 20ms)), (20, good)])
+  news = Channel("news")
+  _ = monitor_for(10s, () => {
+    join(news, "main")
+    _ = tasks.sleep(500ms)
+    join(news, "backup")
+    _ = tasks.sleep(3.7s)
+    expect status_of("backup") == status(:watching, 4, 0) and news.ready().is_empty()
+  })
+
+  expect Log.lines == [(2s, holding("main")), (5s, released("main")), (5s, handled(6, "backup"))]
+}
+
 test "a held stream stays held through its own outage" {
   script("main", [(3, bad), (7, down), (20, bad)])
   script("backup", [(4, down), (20, good)])
