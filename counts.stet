@@ -80,3 +80,15 @@ pub proof fn counts_start_afresh(
   claim streaks.of_latest(since).describe(fresh, thresholds)
   claim is_degraded(fresh, thresholds, window) == (since >= window and streaks.have_reached(window))
 }
+
+// So the registry can tell from the streaks, which no clear changes, whether the last counted
+// report had excessive loss.
+pub proof fn loss_streak_shows_last_report(
+  streaks: Counts,
+  reports: [Report],
+  thresholds: Thresholds,
+) {
+  require streaks.describe(reports, thresholds), reports.size > 0
+
+  claim (streaks.loss > 0) == is_lossy(reports[reports.size - 1], thresholds)
+}

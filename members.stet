@@ -71,6 +71,11 @@ pub type Members {
   claim every channel: Notify { listed_count(@ready, channel) == count_ready(@live, channel) }
   claim every _, keys in @ready { keys.size > 0 }
 
+  // Whatever else it takes to be ready, viewers are never offered a member that's losing packets.
+  claim every channel: Notify, key: Notify {
+    if is_listed(@ready, channel, key) { @live.get(key)?.streaks.loss == 0 }
+  }
+
   // A registration that has ended isn't live.
   claim every key, status in @ended { status.state is :halted | :stopped and not @live.has(key) }
 

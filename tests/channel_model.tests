@@ -39,7 +39,7 @@ fn Modeled.ends_badly(self, size: Size) -> Bool {
 }
 
 fn Modeled.is_ready(self) -> Bool {
-  @is_live() and @reports.last() is some(last) and not last.0.is_bad() and @is_heard
+  @is_live() and @reports.last() is some(last) and not last.0.is_lossy() and @is_heard
 }
 
 fn Modeled.streak(self, is_excessive: fn(Step) -> Bool) -> Size {
