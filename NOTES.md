@@ -31,6 +31,7 @@
     then have all been bad in both ways.
 14. A clear never makes a member ready, and never changes another stream's state or counts.
 15. Clearing never waits or dials.
+16. A member whose last counted report had excessive loss is never ready, even after a clear.
 
 ## Other rules
 - Counts don't expire. Bad reports on both sides of an outage are consecutive, however long it was.
@@ -65,4 +66,4 @@
 - If a clear on one core ends a hold just as it begins on another, their lines may be logged in either
   order.
 - A member's last counted report decides whether it's ready even if that came before a clear. So a
-  repeat doesn't make a cleared member ready if that report was bad in both ways.
+  repeat doesn't make a cleared member ready if that report had excessive loss.

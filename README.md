@@ -81,8 +81,10 @@ fn main() {
 }
 ```
 
-- A member is *ready* while it's being polled, its last counted report wasn't bad in both ways, and
-  its last finished poll brought a report. An outage, nonsense or a stale repeat makes it unready.
+- A member is *ready* while it's being polled, its last counted report didn't have excessive loss by
+  its own threshold, and its last finished poll brought a report. An outage, nonsense or a stale repeat
+  makes it unready. **Excessive round-trip time alone doesn't,** so viewers may be moved to a member
+  that's very slow.
 - When a member's counted report leaves both its counts at or above its window, it's halted if at
   least `needs` others are ready. Otherwise it's *held*: its handler isn't called, and its polling and
   counting go on. A held stream keeps the monitor running until you unregister it.
@@ -199,6 +201,7 @@ Channels and clearing, in the registry:
   enough others are ready. With too few it's held, until it's halted or cleared, or a count is reset.
 - A clear leaves a watching or held stream watching, with counts of 0 and 0, and gives true. Its counts
   then go by later reports alone, and it takes a full bad window of those to halt or hold it.
+- A member whose last counted report had excessive loss is never ready, even after a clear.
 - A clear changes no member's readiness or place. It gives false for a halted or stopped stream.
 - A halted or stopped stream keeps its state and counts.
 - Polling, clearing or stopping one stream never changes another's state, counts or readiness.

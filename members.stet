@@ -45,7 +45,7 @@ fn Member.counts(self) -> Counts {
 }
 
 // This goes by the streaks, since a clear mustn't make a member ready.
-fn Member.is_ready(self) -> Bool { @has_report and not @streaks.have_reached(1) }
+fn Member.is_ready(self) -> Bool { @has_report and @streaks.loss == 0 }
 
 fn Member.hear(edit self, heard: Heard) {
   @has_report = heard is not :nothing
@@ -288,12 +288,10 @@ fn set_ready(edit ready: Map<Notify, Set<Notify>>, channel: Notify?, key: Notify
 
 // The rest is the rules in their own words, for the claims.
 
-// Only a live member can be ready. Both streaks are above zero just if its last counted report was
-// bad in both ways.
+// Only a live member can be ready. Its loss streak is above zero just if its last counted report
+// had excessive loss.
 spec fn is_ready_in(member: Member, channel: Notify) -> Bool {
-  member.channel == channel
-    and member.has_report
-    and (member.streaks.loss == 0 or member.streaks.round_trip == 0)
+  member.channel == channel and member.has_report and member.streaks.loss == 0
 }
 
 spec fn count_ready(live: Map<Notify, Member>, channel: Notify) -> Int {

@@ -4,7 +4,7 @@ import breaker { Channel, Endpoints, Reply, Stream }
 import tasks
 import ./helpers {
   Book, Entries, FakePlayer, Player, TimedLog, bad_numbered, endpoint, good, good_numbered,
-  numbered, monitor_for, status, status_of, stream,
+  numbered, monitor_for, slow, status, status_of, stream,
 }
 
 with breaker
@@ -78,7 +78,7 @@ test "a cleared stream that's stopped keeps the counts that it has had since" {
 
 test "a ready member that's cleared stays ready, and keeps its place" {
   script("main", [(20, bad)])
-  script("backup", [(20, lossy)])
+  script("backup", [(20, slow)])
   script("spare", [(20, good)])
   news = Channel("news")
   _ = monitor_for(5s, () => {
@@ -88,7 +88,7 @@ test "a ready member that's cleared stays ready, and keeps its place" {
     wait_until(0.6s)
     join(news, "spare")
     wait_until(1.7s)
-    expect status_of("backup") == status(:watching, 2, 0)
+    expect status_of("backup") == status(:watching, 0, 2)
     expect clear("backup") and status_of("backup") == status(:watching, 0, 0)
     expect status_of("main") == status(:watching, 2, 2)
   })

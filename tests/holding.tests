@@ -188,7 +188,7 @@ test "of four that degrade at once in a channel that needs two, two are halted" 
 test "neither an unregistered member nor a channel's namesake will do, but a newcomer will" {
   script("main", [(20, bad)])
   for name in ["backup", "other"] { script(name, [(20, good)]) }
-  script("spare", [(20, :report(0.2, 20ms))])
+  script("spare", [(20, :report(0.0, 900ms))])
   news = Channel("news")
   _ = monitor_for(6s, () => {
     join(Channel("news"), "other")

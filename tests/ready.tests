@@ -33,9 +33,23 @@ fn readiness(replies: [Reply]) -> List<Bool> {
   seen
 }
 
-test "a member is ready unless its last report was bad in both ways" {
+test "a member is ready unless its last report had excessive loss" {
   expect readiness([good, bad, lossy, slow, bad, bad, good])
-    == [true, false, true, true, false, false, true]
+    == [true, false, false, true, false, false, true]
+}
+
+test "each member's loss goes by its own threshold" {
+  for name in ["strict", "lenient"] { Endpoints.script(endpoint(name), [lossy]) }
+  channel = Channel("news")
+  _ = monitor_for(1s, () => {
+    for (name, loss) in [("strict", 0.49), ("lenient", 0.5)] {
+      thresholds = breaker.Thresholds { loss, round_trip: 300ms }
+      _ = breaker.register(Stream { ..stream(name, 3), thresholds }, channel)
+    }
+
+    _ = tasks.sleep(500ms)
+    expect channel.ready() == ["lenient"]
+  })
 }
 
 test "an outage or nonsense makes a member unready" {
