@@ -1,0 +1,99 @@
+// A panic in the importer's own log costs only that line.
+
+import breaker { Channel, Endpoints, Reply, Stream }
+import sim
+import tasks
+import ./helpers {
+  Book, Entries, FakePlayer, Player, bad, endpoint, good, monitor_for, status, status_of, stream,
+}
+
+with breaker
+with Player = FakePlayer {}, Book = Entries {}, Journal = Lines { started: Clock.monotonic() }
+
+// Keeps each line that the log was given, with its time, whether or not the log then panicked.
+shared port Journal = Lines { elapsed, add, given }
+
+data Lines { started: MonotonicTime, lines: List<Text> = [] }
+
+fn Lines.elapsed(self) -> Duration { Clock.monotonic() - @started }
+fn Lines.add(edit self, line: Str) { @lines.push("{@elapsed()} {line}") }
+fn Lines.given(self) -> List<Text> { @lines }
+
+// Panics at a line that has any of these words.
+data Touchy { words: List<Text> }
+
+Touchy is Log {
+  fn line(self, line: LogLine) {
+    Journal.add("{line}")
+    if @words.any(word => "{line}".contains(word)) { panic("the log's bug") }
+  }
+
+  forward record, is_enabled
+}
+
+const down: Reply = :unreachable
+
+fn now() -> Duration { Journal.elapsed() }
+fn dials(name: Str) -> Int { Endpoints.dial_count(endpoint(name)) }
+
+// Its handler tells the player when it began, and who was ready.
+fn join(channel: Channel, name: Str) {
+  member = Stream { ..stream(name, 3), halt: () => describe_halt(name, channel) }
+  Book.put(name, breaker.register(member, channel))
+}
+
+fn describe_halt(name: Str, channel: Channel) {
+  ready = channel.ready().join(" ")
+  Player.halt("{name} at {now()}, ready: {ready}")
+}
+
+test "a stream is halted and its handler runs, whichever line about its gap panics" {
+  words: List<Text> = each(["no reports"], ["have resumed"], ["no reports", "have resumed"])
+  sim.allow_panics(words.size)
+  Endpoints.script(endpoint("a"), [bad, bad, down, bad])
+  with Log = Touchy { words: copy words } {
+    expect monitor_for(1m, () => Book.put("a", breaker.register(stream("a", 3))))
+  }
+
+  expect now() == 3s and dials("a") == 4 and status_of("a") == status(:halted, 3, 3)
+  expect Player.halted == ["a"] and sim.panic_count() == words.size
+  expect Journal.given() == [
+    `2s breaker: no reports for a: unreachable: "connection refused"`,
+    "3s breaker: reports for a have resumed",
+  ]
+}
+
+test "a member is held and then halted, even if every line panics" {
+  sim.allow_panics(4)
+  Endpoints.script(endpoint("main"), List.filled(9, bad))
+  Endpoints.script(endpoint("backup"), [down, down, down, good, good, good])
+  news = Channel("news")
+  with Log = Touchy { words: ["breaker"] } {
+    _ = monitor_for(6s, () => {
+      join(news, "main")
+      _ = tasks.sleep(500ms)
+      join(news, "backup")
+      _ = tasks.sleep(1.6s)
+      expect status_of("main") == status(:held, 3, 3)
+    })
+  }
+
+  expect status_of("main") == status(:halted, 5, 5)
+  expect Player.halted == ["main at 4s, ready: backup"]
+  expect dials("backup") == 6 and sim.panic_count() == 4
+}
+
+test "a panic at a clear's line reaches the clear's caller, and the clear stands" {
+  sim.allow_panics(1)
+  Endpoints.script(endpoint("main"), List.filled(9, bad))
+  with Log = Touchy { words: ["cleared"] } {
+    _ = monitor_for(4s, () => {
+      join(Channel("news"), "main")
+      _ = tasks.sleep(2.5s)
+      expect tasks.isolated(() => Book.get("main").clear()) fails tasks.StopReport { .. }
+      expect status_of("main") == status(:watching, 0, 0)
+    })
+  }
+
+  expect status_of("main") == status(:stopped, 1, 1) and Journal.given().size == 2
+}
