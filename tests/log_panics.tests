@@ -97,3 +97,65 @@ test "a panic at a clear's line reaches the clear's caller, and the clear stands
 
   expect status_of("main") == status(:stopped, 1, 1) and Journal.given().size == 2
 }
+
+type Answer = good | bad | down
+type Answers = List<Answer> where it.size <= 8
+type Kind = lost | resumed | held | improved | released
+
+table Kind.word(self) -> Str {
+  :lost     => "no reports"
+  :resumed  => "have resumed"
+  :held     => "breaker: holding"
+  :improved => "has improved"
+  :released => "it's halted"
+}
+
+// Runs two members and a stream with no channel. Returns all that the importer can see of them.
+fn play(scripts: [Answers; 3], words: [Text]) -> List<Text> {
+  (names, news) = (["main", "backup", "alone"], Channel("news"))
+  with Journal = Lines { started: Clock.monotonic() }, Log = Touchy { words: copy words } {
+    _ = monitor_for(7.9s, () => {
+      for index, name in names {
+        replies = scripts[index].map(answer => [good, bad, down][Int(answer)])
+        url = endpoint("{words.size}/{name}")
+        Endpoints.script(url, replies)
+        member = Stream { ..stream(name, 1), endpoint: url, halt: () => note_halt(name, news) }
+        Book.put(name, breaker.register(member, if name == "alone" { none } else { news }))
+        _ = tasks.sleep(100ms)
+      }
+    })
+
+    Journal.given() + names.map(name => "{dials("{words.size}/{name}")} dials, {status_of(name)}")
+  }
+}
+
+fn note_halt(name: Str, channel: Channel) { Journal.add("handler of {name}, {channel.ready()}") }
+
+test "whichever lines panic, the dials, counts, handlers and lines are as if none had" (
+  scripts: [Answers; 3],
+  first: Kind,
+  others: Set<Kind>,
+) {
+  sim.allow_panics(100)
+  words = [Text(first.word())] + others.map(kind => Text(kind.word()))
+  expect play(scripts, words) == play(scripts, [])
+}
+
+test "as members degrade at once and their lines panic, each handler still finds its backup" {
+  sim.allow_panics(100)
+  news = Channel("news")
+  with Log = Touchy { words: ["breaker"] } {
+    _ = simulate(only: [], () => monitor_for(2.5s, () => {
+      for name in ["a", "b", "c"] {
+        Endpoints.script(
+          endpoint(name),
+          if name == "a" { [good, down, bad] } else { [good, good, bad] },
+        )
+        member = Stream { ..stream(name, 1), halt: () => Player.halt("{news.ready().size} ready") }
+        _ = breaker.register(member, news)
+      }
+    }))
+  }
+
+  expect Player.halted.size >= 1 and not Player.halted.has("0 ready")
+}
