@@ -17,7 +17,8 @@
 3. Acceptable loss resets the loss count and nothing else. An acceptable round-trip time resets the
    round-trip count and nothing else.
 4. An endpoint that's down, or that sends nonsense, changes neither count.
-5. A halted stream's handler runs exactly once, and its endpoint isn't dialed again.
+5. A halted stream's handler runs exactly once, even if my log panics, and its endpoint isn't dialed
+   again.
 6. Trouble with one stream's endpoint or handler doesn't hold up or halt another stream, except that
    a channel holds a stream while too few of its other members are ready.
 7. Once the monitor has stopped, no stream is polled and no handler begins, whoever registered it.
@@ -52,7 +53,8 @@
 - A stream that a handler registers after the monitor has stopped is stopped from the start. One that
   a background run registers then may be watching for an instant, though it's never polled.
 - A panic in a handler ends only that handler, which isn't run again. A panic in a poll counts as an
-  unreachable endpoint, and the polling goes on.
+  unreachable endpoint, and the polling goes on. That includes a panic at a line that the importer's
+  own `fetch` logs. README.md gives the panics that end the program.
 - A gap in the reports gets one line, with its first reason. So there's no second line if an endpoint
   that was down comes back with only stale repeats, or if a frozen relay goes down.
 - A repeat that's earlier than `stale_after` is a report for the log, so after a short outage it says

@@ -56,6 +56,11 @@ which is how long it may go without a new report before repeats are logged (30 s
 zero. Its handler may wait and do I/O. It's called once and never retried, so it has to deal with its
 own failures.
 
+A panic in a handler ends only that handler. A panic in your own `Log` provider costs only that line,
+which isn't tried again. At a [clear's](#clearing) line it also reaches the clear's caller, and the clear
+stands. **But a panic that would end any program ends yours too, in a log or a handler alike,** such as
+one in a `shared` or `locked` type's `edit self` method, or in an `atomic` block.
+
 ## Channels
 A channel is a group of streams that stand in for one another. Here either source is halted only
 while the other is ready, so trouble that they share halts neither.
@@ -221,6 +226,8 @@ The log:
   Stale repeats count as a stop, so a relay that keeps repeating a numbered report is logged once.
 - It gets one line when a hold begins, and one when a report or a clear ends it. A poll's line about a
   hold comes after any line that reports have resumed.
+- The polling writes no other lines, and tries each of those once at most. That a panic at one costs
+  nothing else is only tested.
 
 These are only tested, though the rules above rely on them:
 - That polls, clears, stops and questions reach the registry one at a time, and that its answers come

@@ -265,6 +265,7 @@ fn poll_until_halted(stream: Stream, channel: Channel?, key: tasks.Notify) -> Bo
   }
 
   claim never uses Log except [log_change, log_hold, poll]
+  claim never uses Log except [log, poll]  // which is where a panic is caught
   claim before pause(_) { log_change.calls.size == poll.calls.size }
   claim if result { log_change.calls.size == poll.calls.size }
 
@@ -377,25 +378,35 @@ fn Poll.problem(self, counted_at: MonotonicTime, stale_after: Period) -> LogLine
 // A stream with no reports can't be halted, so the operator has to hear of it. Only changes are
 // logged, since an endpoint may be down for hours.
 fn log_change(name: Str, was_usable: Bool, problem: LogLine?) {
-  claim Log.line.calls.size == if was_usable == (problem is none) { 0 } else { 1 }
+  claim log.calls.size == if was_usable == (problem is none) { 0 } else { 1 }
 
   match problem {
-    some(reason) => if was_usable { Log.line("breaker: no reports for {name}: {reason}") }
-    none => if not was_usable { Log.line("breaker: reports for {name} have resumed") }
+    some(reason) => if was_usable { log("breaker: no reports for {name}: {reason}") }
+    none => if not was_usable { log("breaker: reports for {name} have resumed") }
   }
 }
 
 fn log_hold(name: Str, channel: Channel, verdict: Verdict) {
-  claim Log.line.calls.size == if verdict is :held(_) | :improved | :halted(true) { 1 } else { 0 }
+  claim log.calls.size == if verdict is :held(_) | :improved | :halted(true) { 1 } else { 0 }
 
   match verdict {
-    :held(ready) => Log.line(
-      "breaker: holding {name}: {channel.name} has {ready} ready and needs {channel.needs}"
-    )
-    :improved => Log.line("breaker: no longer holding {name}: it has improved")
-    :halted(was_held) => if was_held { Log.line("breaker: no longer holding {name}: it's halted") }
+    :held(ready) =>
+      log("breaker: holding {name}: {channel.name} has {ready} ready and needs {channel.needs}")
+    :improved => log("breaker: no longer holding {name}: it has improved")
+    :halted(was_held) => if was_held { log("breaker: no longer holding {name}: it's halted") }
     :unchanged | :too_soon | :too_late => {}
   }
+}
+
+// A panic in the importer's log costs just this line. Unlike `tasks.isolated`, this doesn't wait,
+// so no other stream or stop can come between a halt and its handler.
+fn log(line: LogLine) {
+  // The line is tried once at most, and only a panic keeps it from the log.
+  claim Log.line.calls.size <= 1
+  claim runs.call called
+  claim if runs.call returned _ { Log.line.calls.size == 1 }
+
+  runs.call(() => Log.line(line), () => {}) catch runs.Panicked(_) {}
 }
 
 // Whether it follows no redirect, sets no time limit of its own, and reads a whole body up to the
