@@ -46,3 +46,71 @@ test "anything else is malformed" {
 test "every report reads back as it was written" (report: Report) {
   expect Report.parse(json.encode(report)) == report
 }
+
+fn with_sequence(written: Str) -> Text {
+  "\{\"loss_fraction\": 0.5, \"round_trip_ms\": 900, \"sequence\": {written} }"
+}
+
+type Few = Int where 0 <= it <= 25
+data Spelling { zeros: Few, places: Few, is_capital: Bool, has_plus: Bool, exponent_zeros: Few }
+
+// Writes `digits` times ten to this power, with zeros added and the point moved to make up for it.
+fn Spelling.write(self, digits: Str, power: Int) -> Text {
+  sign = if digits.starts_with("-") { "-" } else { "" }
+  padded = (digits.trim_prefix("-") + "0".repeat(@zeros)).pad_start(@places + 1, '0')
+  (whole, fraction) = (padded[..padded.size - @places], padded[padded.size - @places..])
+  exponent = power - @zeros + @places
+  var text = sign + if digits == "0" { "0" } else { whole }
+  if @places > 0 { text += ".{fraction}" }
+  if exponent == 0 and @exponent_zeros == 0 { return text }
+
+  text += if @is_capital { "E" } else { "e" }
+  text += if exponent < 0 { "-" } else if @has_plus { "+" } else { "" }
+  text + "0".repeat(@exponent_zeros) + "{exponent.abs()}"
+}
+
+test "a whole sequence is read exactly, however it's written" (number: Int, spelling: Spelling) {
+  expect Report.parse(with_sequence(spelling.write("{number}", 0))).sequence == number
+}
+
+test "a sequence with a fraction, or in quotes, is malformed however it's written" (
+  number: Int,
+  spelling: Spelling,
+  zeros: Few,
+) {
+  whole = spelling.write("{number}", 0)
+  expect Report.parse(with_sequence("\"{whole}\"")) fails json.Error { path: "sequence", .. }
+  if number == 0 { return }
+
+  inexact = spelling.write("{number}" + "0".repeat(zeros) + "1", -zeros - 1)
+  expect Report.parse(with_sequence(inexact)) fails json.Error { path: "sequence", .. }
+}
+
+test "a sequence has to fit in 64 bits, however it's written" (spelling: Spelling) {
+  for number in [Int.min_value(), Int.max_value()] {
+    expect Report.parse(with_sequence(spelling.write("{number}", 0))).sequence == number
+  }
+
+  for digits in ["-9223372036854775809", "9223372036854775808", "18446744073709551617"] {
+    expect Report.parse(with_sequence(spelling.write(digits, 0))) fails json.Error {
+      path: "sequence",
+      ..,
+    }
+  }
+}
+
+test "a sequence may be as long as the body allows, in its digits or its exponent" {
+  (zeros, nines) = ("0".repeat(262_000), "9".repeat(262_000))
+  for (written, number) in [
+    ("7{zeros}e-262000", 7),
+    ("0.{zeros}7e262001", 7),
+    ("7e{zeros}1", 70),
+    ("-0e{nines}", 0),
+  ] {
+    expect Report.parse(with_sequence(written)).sequence == number
+  }
+
+  for written in [nines, "1e{nines}", "1e-{nines}", "1.{zeros}1", "1e18446744073709551617"] {
+    expect Report.parse(with_sequence(written)) fails json.Error { path: "sequence", .. }
+  }
+}
