@@ -42,8 +42,7 @@
 - Redirects aren't followed, and count as unreachable. So does a body that's too large for the default
   provider, and the log then gives its status too, even if that isn't a 2xx.
 - A body that isn't valid JSON is malformed, even for a bare NaN in a field that's ignored.
-- A report that gives one of its three fields twice is malformed. So is one whose `sequence` isn't
-  null or a whole number that fits in a signed 64-bit integer.
+- A report that gives one of its three fields twice is malformed.
 - Each registration has its own counts and handler. If two share an endpoint, halting one doesn't
   stop the other from dialing it. Registering a halted stream again starts it from zero.
 - A cancel stops the polling only once the monitor's body has returned.

@@ -140,6 +140,8 @@ isn't valid JSON is malformed, even for a bare `NaN` in one of those, as Python'
   its threshold. Each adds one to its own count if it's excessive, and resets just that count if not.
 - `sequence` is optional, and without it every answer is a new report. **If your relay leaves it out,
   don't poll more often than the relay publishes,** or one bad report will be counted several times.
+- A `sequence` goes by its exact value, however it's written, so `1e3` is `1000`. A null one counts as
+  none. One that isn't whole, doesn't fit in a signed 64-bit integer or is in quotes is malformed.
 - A numbered report is a *repeat*, and changes neither count, if it has the number of the last report
   that was counted, or the number and both readings of any of the last 64 counted for this
   registration. Any other is new, even with a lower number, so a restarted relay is still heard.

@@ -12,12 +12,41 @@ pub data Report is Json {
   sequence: Int? = none,  // differs from one report to the next, if the relay numbers them
 }
 
+// A report as it's sent. Read as an Int, a `sequence` couldn't have an exponent, and a long one
+// could be in quotes.
+data Sent is Json {
+  loss_fraction: Fraction,
+  round_trip_ms: Milliseconds,
+  sequence: json.RawJson? = none,
+}
+
 // Skips any other fields that the relay sends.
 pub fn Report.parse(body: [u8]) -> Report fails json.Error {
   // No other stream is polled during a parse, so every caller has to refuse a large body first.
   proved require body.size <= 262_144
 
-  json.decode<Report>(body)
+  Sent { loss_fraction, round_trip_ms, sequence } = json.decode<Sent>(body)
+  Report {
+    loss_fraction,
+    round_trip_ms,
+    sequence: if sequence is some(raw) and raw.text() != "null" {
+      exact_value(raw.text())
+    } else {
+      none
+    },
+  }
+}
+
+fn exact_value(sequence: Str) -> Int fails json.Error {
+  number = json.Number.of(sequence) else fail bad_sequence("must be a whole number")
+  json.Tree.number(number).root().decimal(Int.min_value(), Int.max_value(), places: 0) catch _ {
+    is_in_range = number.float() is some(rounded) and rounded.abs() < F64(Int.max_value())
+    fail bad_sequence(if is_in_range { "must be a whole number" } else { "is out of range" })
+  }
+}
+
+fn bad_sequence(reason: LogLine) -> json.Error {
+  json.Error { path: "sequence", reason }.with_logged_path("sequence")
 }
 
 // The latest reports that were counted for one registration, oldest first.

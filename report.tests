@@ -114,3 +114,23 @@ test "a sequence may be as long as the body allows, in its digits or its exponen
     expect Report.parse(with_sequence(written)) fails json.Error { path: "sequence", .. }
   }
 }
+
+test "the log is told what's wrong with a sequence" {
+  (written, reason) = each(
+    ("15e-1", "must be a whole number"),
+    (`"7"`, "must be a whole number"),
+    ("[7]", "must be a whole number"),
+    ("-9223372036854775809", "is out of range"),
+    ("1e19", "is out of range"),
+    ("1e999999999", "is out of range"),
+  )
+  told = { "{Report.parse(with_sequence(written))}" } catch e { "{e}" }
+  expect told == "\"sequence\": {reason}"
+}
+
+test "a sequence may be null, but can't be given twice" {
+  expect Report.parse(with_sequence("null")).sequence is none
+  expect Report.parse(
+    with_sequence(each(`1, "sequence": 1`, `null, "sequence": 1`))
+  ) fails json.Error { .. }
+}
