@@ -1,0 +1,59 @@
+// How a relay marks the end of its body. These run the real HTTP client on a simulated network.
+
+import breaker { Registration, Status, Stream }
+import client
+import fake_net
+import net { Net }
+import tasks
+import test_peers
+import tls { Tls }
+import web { Http }
+import ./helpers { FakePlayer, Player, TimedLog, monitor_for, status, stream }
+
+with Log = TimedLog { started: Clock.monotonic() }, Player = FakePlayer {}
+with fake_net, Http = client.new_pool(quiet: true)
+
+const bad_report = `{"loss_fraction": 0.2, "round_trip_ms": 800}`
+
+// It closes the connection after each answer. Only a shutdown sends TLS's closing message first.
+data Relay { is_secure: Bool = true, shuts_down: Bool = false }
+
+// Each answer is what follows the status line.
+fn Relay.serve(self, listener: net.Conn, answers: [Text]) {
+  :ok(identity) = Tls.load_identity("relay.crt", "relay.key") else panic("the fake reads no keys")
+  for answer in answers {
+    :ok(conn) = Net.accept(listener) else return
+    if @is_secure { expect Tls.accept(conn, identity, [], none) is :secured }
+    expect test_peers.receive_http_message(conn) is not none
+    _ = Net.write(conn, "HTTP/1.1 200 OK\r\n{answer}")
+    if @shuts_down { _ = Net.shutdown(conn) }
+  }
+}
+
+// Watches a stream until just after the time for its last answer, and returns its status.
+fn Relay.watch(self, answers: [Text]) -> Status? {
+  endpoint: Url = if @is_secure { "https://relay.example/a" } else { "http://relay.example/a" }
+  listener = net.listen("0.0.0.0", if @is_secure { 443 } else { 80 })
+  var registration: Registration? = none
+  _ = tasks.all(
+    () => monitor_for(answers.size * 1s - 500ms, () => {
+      registration = breaker.register(Stream { ..stream("a", 3), endpoint })
+    }),
+    () => @serve(listener, answers),
+  )
+
+  registration?.status()
+}
+
+test "an HTTPS relay that gives no length and just closes is heard" {
+  expect Relay {}.watch(List.filled(3, "\r\n{bad_report}")) == status(:halted, 3, 3)
+  expect Player.halted == ["a"] and Log.lines.is_empty()
+}
+
+test "a report from it that stops before the closing brace changes neither count" {
+  whole = "\r\n{bad_report}"
+  expect Relay {}.watch([whole, whole.trim_suffix("}"), whole, whole]) == status(:halted, 3, 3)
+  expect Player.halted == ["a"] and Log.lines.map(((time, _)) => time.seconds()) == [1, 2]
+  expect Log.lines[0].1.starts_with("breaker: no reports for a: malformed report: ")
+  expect Log.lines[1].1 == "breaker: reports for a have resumed"
+}
