@@ -57,3 +57,36 @@ test "a report from it that stops before the closing brace changes neither count
   expect Log.lines[0].1.starts_with("breaker: no reports for a: malformed report: ")
   expect Log.lines[1].1 == "breaker: reports for a have resumed"
 }
+
+type Framing = length | chunks | close
+
+// `missing` bytes are left off the end of what the relay meant to send.
+fn Framing.answer(self, body: Str, missing: Size) -> Text {
+  whole = match self {
+    :length => "content-length: {body.size}\r\n\r\n{body}"
+    :chunks => "transfer-encoding: chunked\r\n\r\n{body.size.hex(1)}\r\n{body}\r\n0\r\n\r\n"
+    :close => "\r\n{body}"
+  }
+
+  copy whole[..whole.size - missing]
+}
+
+// The spaces after the report make it possible to cut a body and leave its report whole.
+test "however a relay ends its body, a whole report is counted and one that's cut short isn't" {
+  relay = Relay { is_secure: each(false, true), shuts_down: each(false, true) }
+  (framing, spaces) = (each(Framing.all), each(0, 9))
+  missing = each(0, 1, 3, 9, 10, 20, bad_report.size)
+  is_whole = missing == 0 or (framing is :close and missing <= spaces)
+  count = if is_whole { 2 } else { 1 }
+  answers = [0, missing].map(size => framing.answer(bad_report + " ".repeat(spaces), size))
+  expect relay.watch(answers) == status(:stopped, count, count)
+  expect Log.lines.size == if is_whole { 0 } else { 1 }
+}
+
+test "however a relay ends its body, it may have 262,144 bytes and no more" {
+  relay = Relay { is_secure: each(false, true), shuts_down: each(false, true) }
+  (framing, size) = (each(Framing.all), each(262_144, 262_145))
+  count = if size == 262_144 { 1 } else { 0 }
+  expect relay.watch([framing.answer(bad_report.pad_end(size), 0)])
+    == status(:stopped, count, count)
+}
