@@ -149,6 +149,8 @@ isn't valid JSON is malformed, even for a bare `NaN` in one of those, as Python'
   restarted relay's exact copy of a recent report doesn't.
 - A body may have 262,144 bytes at most. A longer one is never parsed, whichever provider brought it,
   and the log's reason says that it's too large. The default provider stops reading at that limit.
+- A body with no length may end with the connection, even over HTTPS without TLS's closing message.
+  A report that's cut short is malformed, and a body that's shorter than its stated length is no answer.
 - A body that's too large, a malformed report, any other status, or no answer changes neither count.
   The log says when a stream's polls begin to go that way, and when they bring reports again.
 - For the log, a repeat is such a poll too, if it arrives `stale_after` or longer after the last
@@ -221,7 +223,8 @@ Polling:
 - It goes on until the stream is halted or stopped, or a poll or the pause after one is canceled. Those
   are given the stream's own `timeout` and `interval`.
 - The default provider asks the HTTP client for one GET, with no redirects, no time limit of its own
-  and a body of up to 262,144 bytes. It passes on the body of any 2xx, and of nothing else.
+  and a body of up to 262,144 bytes, which may end with a close. It passes on the body of any 2xx, and
+  of nothing else.
 
 The log:
 - It gets one line when a stream's reports stop, one when they resume, and none about that in between.

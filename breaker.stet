@@ -51,8 +51,13 @@ pub OverHttp is Endpoints {
     claim if result is :body(_) { Http.send called }
     claim web.send called  // That sends nothing if the time has already run out.
 
-    // The stream's own timeout applies, which may be longer than the client's default.
-    match web.send(endpoint, web.Request { timeout: forever, max_body }) {
+    // The stream's own timeout applies, which may be longer than the client's default. A body may
+    // end with a bare close, even over TLS, since a report that's cut short doesn't parse.
+    match web.send(endpoint, web.Request {
+      timeout: forever,
+      max_body,
+      allow_close_delimited: true,
+    }) {
       :response(response) if response.ok() => :body(response.body)
       :response(response) => :unreachable("status {response.status}")
       :too_large(status, :body) =>
@@ -410,12 +415,13 @@ fn log(line: LogLine) {
 }
 
 // Whether it follows no redirect, sets no time limit of its own, and reads a whole body up to the
-// limit and no further.
+// limit and no further, even if only a close marks its end.
 spec fn is_plain_get(request: web.Request) -> Bool {
   request.method == "GET"
     and request.max_redirects == 0
     and request.timeout == forever
     and request.max_body == 262_144
+    and request.allow_close_delimited
     and not (request.truncate_body or request.status_only)
 }
 
