@@ -1,11 +1,7 @@
 # Notes
 
 ## Open questions
-- After a clear, "the next report that it gets is counted, as its first". What if that's a repeat of
-  one that was counted before the clear? Counting it would break rule 8, and a frozen relay would be
-  logged twice, against rule 9. The ticket names neither rule, so I kept both: a repeat is still a
-  repeat after a clear, and the next new report is the first. That goes for a report with the last
-  counted number and other readings too. Should a clear forget the earlier reports instead?
+None.
 
 ## What must always hold
 1. My stream is halted only when its latest full window of counted reports were all bad in both loss
@@ -63,6 +59,8 @@
 - A member stays ready while a poll is under way, however long that takes, and between polls.
 - Two ready members with one name are both counted, and the channel gives that name twice.
 - A channel isn't tied to a monitor. Members from several monitors stand in for one another.
+- A clear forgets no report, so one with the last counted number is a repeat after it too, even with
+  other readings.
 - A clear doesn't start `stale_after` again, so clearing can't hide a frozen relay.
 - If a clear on one core ends a hold just as it begins on another, their lines may be logged in either
   order.
