@@ -1,7 +1,10 @@
 # Notes
 
 ## Open questions
-None.
+- Does rule 7 cover a stream in a `monitor` or a `runs.scope` that's nested inside the stopped monitor?
+  Such a stream belongs to the inner scope, and Stet gives no way to find the outer one from there. So
+  I took it to go by the inner one's stop, which in a handler comes up to 5 s later. README.md tells
+  importers not to register in a bare `runs.scope`.
 
 ## What must always hold
 1. My stream is halted only when its latest full window of counted reports were all bad in both loss

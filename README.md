@@ -28,7 +28,7 @@ limits still hold it, so list your relays there, as in `may connect to 127.0.0.1
 | Call | What it does |
 |-|-|
 | `monitor(body)` | Runs `body`, and returns once that has returned and every stream is halted or unregistered. A failure in `body` stops all polling. So does a cancel, once `body` has returned. |
-| `register(stream)` | Starts polling at once, in the background. Call it at any time inside `monitor`, even from a handler. |
+| `register(stream)` | Starts polling at once, in the background. Call it at any time inside `monitor`, even from a handler. A program that calls it from its own `fetch` or an HTTP route doesn't build. |
 | `registration.unregister()` | Stops polling a stream without halting it. `register` returns the registration. |
 | `registration.clear()` | [Clears](#clearing) a stream's counts once you've repaired it. Gives false if it's halted or stopped. |
 | `Channel(name, needs)` | Makes a channel, inside `monitor` or outside it. `needs` is at least 1, and 1 unless given. |
@@ -231,8 +231,7 @@ The log:
   Stale repeats count as a stop, so a relay that keeps repeating a numbered report is logged once.
 - It gets one line when a hold begins, and one when a report or a clear ends it. A poll's line about a
   hold comes after any line that reports have resumed.
-- The polling writes no other lines, and tries each of those once at most. That a panic at one costs
-  nothing else is only tested.
+- Each of those lines is tried once at most. That a panic at one costs nothing else is only tested.
 
 These are only tested, though the rules above rely on them:
 - That polls, clears, stops and questions reach the registry one at a time, and that its answers come
@@ -250,8 +249,9 @@ handler or a provider of your own dials or logs, or the lines that the HTTP clie
 These are only tested too: unregistering, stopping the monitor, a handler's 5 s to finish, keeping
 stream keys out of the log, and that one stream's trouble doesn't delay another's polls. The tests
 include plain models of streams and channels on generated scripts, simulated lost calls, panics and
-races, the real HTTP client on a simulated network, 400 streams over real connections, 40 endpoints
-that send 16 MB each, generated handlers and background work during a stop, a stop with 5,000 handlers at work, and a
+races, generated panics in the log, generated spellings of a `sequence`, the real HTTP client on a
+simulated network with and without TLS, 400 streams over real connections, 40 endpoints that send 16 MB
+each, generated handlers and background work during a stop, a stop with 5,000 of either at work, and a
 channel whose 5,000 members degrade at once and are then cleared.
 
 Two things are checked at run time. A report whose readings are out of range is malformed. A

@@ -154,8 +154,8 @@ fn wait_to_begin() -> Bool {
   // a cancel that has only just come.
   if not pause(0s) { return false }
 
-  // This sets off `refuse_new_streams`. It comes after the pause so that streams which were
-  // registered together are stopped together, since each sweep visits every run.
+  // After a stop, this sets off another sweep of the runs. It comes after the pause so that streams
+  // which were registered together are stopped together, since each sweep visits every run.
   runs.note_change()
   runs.end_turn() catch runs.Stopped(_) { return false }
   true
