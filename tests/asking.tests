@@ -5,8 +5,8 @@ import sim
 import system { FakeLog }
 import tasks
 import ./helpers {
-  Book, Entries, FakePlayer, Player, bad, endpoint, good, monitor_for, slow, status, status_of,
-  stream,
+  Book, Entries, FakePlayer, Player, bad, bad_report, endpoint, good, monitor_for, slow, status,
+  status_of, stream,
 }
 
 with breaker
@@ -94,7 +94,7 @@ data Stubborn {}
 Stubborn is Endpoints {
   fn fetch(self, _endpoint: Url) -> Endpoints.fetch {
     _ = as_cleanup(() => tasks.sleep(1s))
-    :body(copy `{"loss_fraction": 0.5, "round_trip_ms": 900}`.bytes)
+    :body(copy bad_report.bytes)
   }
 }
 

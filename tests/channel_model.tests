@@ -3,7 +3,7 @@
 import breaker { Channel, Endpoints, Reply, State, Status, Stream }
 import system { FakeLog }
 import tasks
-import ./helpers { FakePlayer, Player, endpoint, monitor_for, numbered, status, stream }
+import ./helpers { FakePlayer, Player, monitor_for, numbered, status, stream }
 
 with breaker
 with Player = FakePlayer {}, Log = FakeLog.new()

@@ -3,15 +3,12 @@
 import breaker { Channel, Endpoints, Reply, Stream }
 import tasks
 import ./helpers {
-  Book, Entries, FakePlayer, Player, TimedLog, bad_numbered, endpoint, good, good_numbered,
-  numbered, monitor_for, slow, status, status_of, stream,
+  Book, Entries, FakePlayer, Player, TimedLog, bad, bad_numbered, endpoint, good, good_numbered,
+  lossy, monitor_for, numbered, slow, status, status_of, stream,
 }
 
 with breaker
 with Player = FakePlayer {}, Book = Entries {}, Log = TimedLog { started: Clock.monotonic() }
-
-const bad: Reply = :report(0.2, 800ms)
-const lossy: Reply = :report(0.2, 20ms)
 
 // Scripts an endpoint with runs of equal replies.
 fn script(name: Str, runs: [(Size, Reply)]) {

@@ -8,12 +8,10 @@ import tasks
 import test_peers
 import tls { Tls }
 import web { Http }
-import ./helpers { FakePlayer, Player, TimedLog, monitor_for, status, stream }
+import ./helpers { FakePlayer, Player, TimedLog, bad_report, monitor_for, status, stream }
 
 with Log = TimedLog { started: Clock.monotonic() }, Player = FakePlayer {}
 with fake_net, Http = client.new_pool(quiet: true)
-
-const bad_report = `{"loss_fraction": 0.2, "round_trip_ms": 800}`
 
 // It closes the connection after each answer. Only a shutdown sends TLS's closing message first.
 data Relay { is_secure: Bool = true, shuts_down: Bool = false }

@@ -5,10 +5,15 @@ import sim
 import tasks
 
 pub const good: Reply = :report(0.0, 20ms)
-pub const lossy: Reply = :report(0.5, 20ms)
-pub const slow: Reply = :report(0.0, 900ms)
-pub const bad: Reply = :report(0.5, 900ms)
+pub const lossy: Reply = :report(0.2, 20ms)
+pub const slow: Reply = :report(0.0, 800ms)
+pub const bad: Reply = :report(0.2, 800ms)
 pub const garbled: Reply = :body("<html>")
+pub const down: Reply = :unreachable
+
+// `good` and `bad`, as a relay sends them.
+pub const good_report = `{"loss_fraction": 0, "round_trip_ms": 20}`
+pub const bad_report = `{"loss_fraction": 0.2, "round_trip_ms": 800}`
 
 pub fn numbered(sequence: Int, loss: F64, ms: F64) -> Reply {
   :body("\{\"loss_fraction\": {loss}, \"round_trip_ms\": {ms}, \"sequence\": {sequence}}")

@@ -3,15 +3,12 @@
 import breaker { Channel, Endpoints, Reply, Status, Stream }
 import tasks
 import ./helpers {
-  Book, Entries, FakePlayer, Player, TimedLog, bad_numbered, endpoint, good, good_numbered,
-  monitor_for, status, status_of, stream,
+  Book, Entries, FakePlayer, Player, TimedLog, bad, bad_numbered, down, endpoint, good,
+  good_numbered, monitor_for, slow, status, status_of, stream,
 }
 
 with breaker
 with Player = FakePlayer {}, Book = Entries {}, Log = TimedLog { started: Clock.monotonic() }
-
-const bad: Reply = :report(0.2, 800ms)
-const down: Reply = :unreachable
 
 // Scripts an endpoint with runs of equal replies.
 fn script(name: Str, runs: [(Size, Reply)]) {
@@ -153,7 +150,7 @@ test "a frozen backup will do until its repeats are stale" {
 }
 
 test "a lone member is held, improves, is held again, and can be unregistered" {
-  script("main", [(4, bad), (1, :report(0.0, 800ms)), (20, bad)])
+  script("main", [(4, bad), (1, slow), (20, bad)])
   news = Channel("news")
   expect monitor_for(1m, () => {
     join(news, "main")
@@ -188,7 +185,7 @@ test "of four that degrade at once in a channel that needs two, two are halted" 
 test "neither an unregistered member nor a channel's namesake will do, but a newcomer will" {
   script("main", [(20, bad)])
   for name in ["backup", "other"] { script(name, [(20, good)]) }
-  script("spare", [(20, :report(0.0, 900ms))])
+  script("spare", [(20, slow)])
   news = Channel("news")
   _ = monitor_for(6s, () => {
     join(Channel("news"), "other")

@@ -3,11 +3,9 @@
 import breaker { Endpoints }
 import system { FakeLog }
 import web { Http }
-import ./helpers { FakePlayer, Player, monitor_for, stream }
+import ./helpers { FakePlayer, Player, bad_report, good_report, monitor_for, stream }
 
 with Http = web.FakeHttp {}, Player = FakePlayer {}, Log = FakeLog.new()
-
-const bad_report = `{"loss_fraction": 0.2, "round_trip_ms": 800}`
 
 fn expect_only_the_second_halts() {
   started = Clock.monotonic()
@@ -37,7 +35,7 @@ test "the same goes for a provider of the importer's own" {
 }
 
 test "a body that's too large changes neither count" {
-  too_large = each(bad_report, `{"loss_fraction": 0, "round_trip_ms": 20}`).pad_end(262_145)
+  too_large = each(bad_report, good_report).pad_end(262_145)
   bodies: List<Text> = [bad_report, too_large, bad_report]
   started = Clock.monotonic()
   with Endpoints = OwnProvider { bodies: Deque.of(bodies) } {

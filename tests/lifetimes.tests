@@ -3,7 +3,7 @@
 import breaker { Endpoints, Stream }
 import sim
 import tasks
-import ./helpers { FakePlayer, Player, bad, endpoint, good, monitor_for, stream }
+import ./helpers { FakePlayer, Player, bad, bad_report, endpoint, good, monitor_for, stream }
 
 with breaker
 with Player = FakePlayer {}
@@ -97,7 +97,7 @@ data Stubborn {}
 Stubborn is Endpoints {
   fn fetch(self, _endpoint: Url) -> Endpoints.fetch {
     _ = as_cleanup(() => tasks.sleep(1s))
-    :body(copy `{"loss_fraction": 0.5, "round_trip_ms": 900}`.bytes)
+    :body(copy bad_report.bytes)
   }
 }
 

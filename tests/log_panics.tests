@@ -4,7 +4,8 @@ import breaker { Channel, Endpoints, Reply, Stream }
 import sim
 import tasks
 import ./helpers {
-  Book, Entries, FakePlayer, Player, bad, endpoint, good, monitor_for, status, status_of, stream,
+  Book, Entries, FakePlayer, Player, bad, down, endpoint, good, monitor_for, status, status_of,
+  stream,
 }
 
 with breaker
@@ -30,8 +31,6 @@ Touchy is Log {
 
   forward record, is_enabled
 }
-
-const down: Reply = :unreachable
 
 fn now() -> Duration { Journal.elapsed() }
 fn dials(name: Str) -> Int { Endpoints.dial_count(endpoint(name)) }

@@ -2,12 +2,9 @@
 
 import breaker
 import web { Http }
-import ./helpers { FakePlayer, Player, monitor_for, stream }
+import ./helpers { FakePlayer, Player, bad_report, good_report, monitor_for, stream }
 
 with Http = web.FakeHttp {}, Player = FakePlayer {}
-
-const bad_report = `{"loss_fraction": 0.5, "round_trip_ms": 900}`
-const good_report = `{"loss_fraction": 0, "round_trip_ms": 20}`
 
 test "each poll is a GET of the stream's endpoint" {
   Http.by_url["http://relay.example/a"] = web.reply(200, bad_report)
@@ -40,7 +37,7 @@ test "any 2xx can bring a report" {
 
 test "a report with other fields is read up to 262,144 bytes, and no further" {
   size = each(1000, 262_144, 262_145, 16 << 20, (16 << 20) + 1)
-  start = `{"loss_fraction": 0.5, "round_trip_ms": 900, "padding": "`
+  start = bad_report.trim_suffix("}") + `, "padding": "`
   Http.replies = [web.reply(200, start + "x".repeat(size - start.size - 2) + `"}`)]
   _ = monitor_for(1s, () => { _ = breaker.register(stream("a", 1)) })
   expect Player.halted.size == if size <= 262_144 { 1 } else { 0 }

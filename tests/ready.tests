@@ -42,7 +42,7 @@ test "each member's loss goes by its own threshold" {
   for name in ["strict", "lenient"] { Endpoints.script(endpoint(name), [lossy]) }
   channel = Channel("news")
   _ = monitor_for(1s, () => {
-    for (name, loss) in [("strict", 0.49), ("lenient", 0.5)] {
+    for (name, loss) in [("strict", 0.19), ("lenient", 0.2)] {
       thresholds = breaker.Thresholds { loss, round_trip: 300ms }
       _ = breaker.register(Stream { ..stream(name, 3), thresholds }, channel)
     }

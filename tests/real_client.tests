@@ -7,12 +7,10 @@ import fake_net
 import system { FakeLog }
 import test_peers { Step, response_steps, send, with_peers }
 import web { Http }
-import ./helpers { FakePlayer, Player, monitor_for, stream }
+import ./helpers { FakePlayer, Player, bad_report, monitor_for, stream }
 
 with Log = FakeLog.new(), Player = FakePlayer {}
 with fake_net, Http = client.new_pool()
-
-const bad_report = `{"loss_fraction": 0.5, "round_trip_ms": 900}`
 
 // Runs `program` beside a relay that answers by `respond`. Returns the path of each request.
 fn with_relay(respond: fn(Str) -> List<Step>, program: concurrent fn()) -> List<Text> {

@@ -2,7 +2,7 @@
 
 import breaker { Endpoints, Reply, Stream }
 import tasks
-import ./helpers { FakePlayer, Player, bad, endpoint, good, monitor_for, stream }
+import ./helpers { FakePlayer, Player, bad, bad_numbered, endpoint, good, monitor_for, stream }
 
 with breaker
 with Player = FakePlayer {}
@@ -62,8 +62,7 @@ test "a halted stream that's registered again starts from zero, and can be halte
 }
 
 test "a numbered report that one registration has counted is new to another" {
-  numbered: Reply = :body(`{"loss_fraction": 0.5, "round_trip_ms": 900, "sequence": 7}`)
-  Endpoints.script(endpoint("a"), [numbered, numbered])
+  Endpoints.script(endpoint("a"), [7, 7].map(bad_numbered))
   expect monitor_for(1m, () => {
     _ = breaker.register(stream("a", 1))
     _ = tasks.sleep(each(0s, 10s))
