@@ -5,14 +5,12 @@ import sim
 import system { FakeLog }
 import tasks
 import ./helpers {
-  Book, Entries, FakePlayer, Player, bad, bad_report, endpoint, good, monitor_for, slow, status,
-  status_of, stream,
+  Book, Entries, FakePlayer, Player, Shutdown, Stubborn, bad, dials, endpoint, good, monitor_for,
+  slow, status, status_of, stream,
 }
 
 with breaker
 with Player = FakePlayer {}, Book = Entries {}, Log = FakeLog.new()
-
-type Shutdown {}
 
 fn panic_if_halted(name: Str) {
   if status_of(name) == status(:halted, 3, 3) { panic("the handler's bug") }
@@ -71,7 +69,7 @@ test "asking takes no time, and dials and changes nothing" {
     _ = tasks.sleep(1.5s)
     asked = Clock.monotonic()
     for _ in 0..10 { expect registration.status() == status(:watching, 2, 2) }
-    expect Clock.monotonic() == asked and Endpoints.dial_count(endpoint("a")) == 2
+    expect Clock.monotonic() == asked and dials("a") == 2
   })
 }
 
@@ -81,21 +79,11 @@ test "a stream that's unregistered just as a poll is due is never dialed or chan
     registration = breaker.register(stream("a", 2))
     _ = tasks.sleep(each(0s, 1s))
     registration.unregister()
-    (dials, last) = (Endpoints.fetch.calls.size, registration.status())
+    (calls, last) = (Endpoints.fetch.calls.size, registration.status())
     _ = tasks.sleep(1m)
-    expect Endpoints.fetch.calls.size == dials and registration.status() == last
+    expect Endpoints.fetch.calls.size == calls and registration.status() == last
     expect Player.halted.size == if last.state is :halted { 1 } else { 0 }
   }))
-}
-
-// Takes a second to fetch a report, and returns it even if it's canceled meanwhile.
-data Stubborn {}
-
-Stubborn is Endpoints {
-  fn fetch(self, _endpoint: Url) -> Endpoints.fetch {
-    _ = as_cleanup(() => tasks.sleep(1s))
-    :body(copy bad_report.bytes)
-  }
 }
 
 test "a stream is stopped with the monitor, even while its provider is still at work" {

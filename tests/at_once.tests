@@ -13,7 +13,7 @@ fn check_backups(name: Str, channel: Channel) {
   if channel.ready().size < channel.needs { Player.halt(name) }
 }
 
-fn join(channel: Channel, name: Str) -> breaker.Registration {
+fn join_and_degrade(channel: Channel, name: Str) -> breaker.Registration {
   Endpoints.script(endpoint(name), [good, bad, bad])
   breaker.register(Stream { ..stream(name, 1), halt: () => check_backups(name, channel) }, channel)
 }
@@ -21,7 +21,7 @@ fn join(channel: Channel, name: Str) -> breaker.Registration {
 test "in whatever order four members degrade, just as many are left as the channel needs" {
   news = Channel("news", needs: each(1, 2, 3))
   simulate(only: [], () => breaker.monitor(() => {
-    members = ["a", "b", "c", "d"].map(name => join(news, name))
+    members = ["a", "b", "c", "d"].map(name => join_and_degrade(news, name))
     _ = tasks.sleep(2.5s)
     expect members.count(member => member.status().state is :held) == news.needs
     expect members.count(member => member.status().state is :halted) == 4 - news.needs
@@ -34,7 +34,7 @@ test "in whatever order four members degrade, just as many are left as the chann
 test "whichever polls are lost, late or panic as a member leaves, none is halted without a backup" {
   news = Channel("news")
   simulate(() => breaker.monitor(() => {
-    members = ["a", "b", "c"].map(name => join(news, name))
+    members = ["a", "b", "c"].map(name => join_and_degrade(news, name))
     _ = tasks.sleep(1s)
     members[0].unregister()
     _ = tasks.sleep(2.5s)
@@ -50,7 +50,7 @@ test "members in two monitors stand in for one another" {
   states = simulate(only: [], () => tasks.map(["a", "b"], name => {
     var state = ""
     breaker.monitor(() => {
-      member = join(news, name)
+      member = join_and_degrade(news, name)
       _ = tasks.sleep(2.5s)
       state = member.status().state.name
       member.unregister()

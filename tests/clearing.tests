@@ -3,34 +3,16 @@
 import breaker { Channel, Endpoints, Reply, Stream }
 import tasks
 import ./helpers {
-  Book, Entries, FakePlayer, Player, TimedLog, bad, bad_numbered, endpoint, good, good_numbered,
-  lossy, monitor_for, numbered, slow, status, status_of, stream,
+  Book, Entries, FakePlayer, Player, TimedLog, bad, bad_numbered, cleared, dials, endpoint, good,
+  good_numbered, handled, holding, join, lossy, lost, monitor_for, now, numbered, released, resumed,
+  script, slow, status, status_of, stream, wait_until,
 }
 
 with breaker
 with Player = FakePlayer {}, Book = Entries {}, Log = TimedLog { started: Clock.monotonic() }
 
-// Scripts an endpoint with runs of equal replies.
-fn script(name: Str, runs: [(Size, Reply)]) {
-  for (count, reply) in runs { Endpoints.script(endpoint(name), List.filled(count, reply)) }
-}
-
-fn now() -> Duration { Clock.monotonic() - Log.started }
-fn wait_until(time: Duration) { _ = tasks.sleep(time - now()) }
 fn start(name: Str) { Book.put(name, breaker.register(stream(name, 3))) }
 fn clear(name: Str) -> Bool { Book.get(name).clear() }
-fn dials(name: Str) -> Int { Endpoints.dial_count(endpoint(name)) }
-
-// Its handler tells the player when it began, and who was ready.
-fn join(channel: Channel, name: Str) {
-  member = Stream { ..stream(name, 3), halt: () => describe_halt(name, channel) }
-  Book.put(name, breaker.register(member, channel))
-}
-
-fn describe_halt(name: Str, channel: Channel) {
-  ready = channel.ready().join(" ")
-  Player.halt("{name} at {now()}, ready: {ready}")
-}
 
 test "a cleared stream is halted only after a full window since the clear" {
   script("a", [(20, bad)])
@@ -90,7 +72,7 @@ test "a ready member that's cleared stays ready, and keeps its place" {
     expect status_of("main") == status(:watching, 2, 2)
   })
 
-  expect Player.halted == ["main at 2s, ready: backup spare"] and Log.lines.is_empty()
+  expect Log.lines == [(2s, handled(3, `"backup spare"`))]
 }
 
 test "a clear doesn't make a lossy member ready, and one that's only slow will do" {
@@ -108,11 +90,8 @@ test "a clear doesn't make a lossy member ready, and one that's only slow will d
     expect clear("backup")
   })
 
-  expect Player.halted == ["main at 2s, ready: spare"] and Log.lines.is_empty()
+  expect Log.lines == [(2s, handled(3, "spare"))]
 }
-
-fn holding(name: Str) -> Text { "breaker: holding {name}: news has 0 ready and needs 1" }
-fn cleared(name: Str) -> Text { "breaker: no longer holding {name}: its counts were cleared" }
 
 test "a clear that ends a hold is logged at once, and no other clear is" {
   script("main", [(20, bad)])
@@ -147,13 +126,13 @@ test "a clear doesn't make a held member ready" {
     expect status_of("main") == status(:held, 4, 4)
   })
 
-  expect Player.halted == ["main at 4s, ready: backup"]
   expect status_of("main") == status(:halted, 5, 5)
   expect Log.lines == [
     (2s, holding("main")),
     (2.5s, holding("backup")),
     (2.7s, cleared("backup")),
-    (4s, "breaker: no longer holding main: it's halted"),
+    (4s, released("main")),
+    (4s, handled(5, "backup")),
   ]
 }
 
@@ -234,10 +213,7 @@ test "an outage that's already logged isn't logged again after a clear" {
   })
 
   expect now() == 7s and Player.halted == ["a"]
-  expect Log.lines == [
-    (2s, `breaker: no reports for a: unreachable: "connection refused"`),
-    (5s, "breaker: reports for a have resumed"),
-  ]
+  expect Log.lines == [(2s, lost("a")), (5s, resumed("a"))]
 }
 
 test "clearing doesn't wait or dial, or keep a stream from being unregistered" {

@@ -2,7 +2,7 @@ import breaker { Endpoints }
 import sim
 import tasks
 import web { Http }
-import ./helpers { FakePlayer, Player, monitor_for, stream }
+import ./helpers { Buggy, FakePlayer, Player, monitor_for, stream }
 
 with Http = web.FakeHttp {}, Player = FakePlayer {}
 
@@ -25,13 +25,7 @@ test "whichever calls are lost, late or panic, just the degraded streams are hal
   expect Player.halt.calls.map(call => call.args.name).sorted() == ["a", "b"]
 }
 
-data BuggyEndpoints {}
-
-BuggyEndpoints is Endpoints {
-  fn fetch(self, _endpoint: Url) -> Endpoints.fetch { panic("the provider's bug") }
-}
-
-test "polling goes on after a panic, even in the first poll" with Endpoints = BuggyEndpoints {} {
+test "polling goes on after a panic, even in the first poll" with Endpoints = Buggy {} {
   sim.allow_panics(3)
   expect not monitor_for(2.5s, () => { _ = breaker.register(stream("a", 1)) })
   expect sim.panic_count() == 3 and Player.halted.is_empty()

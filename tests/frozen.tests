@@ -3,15 +3,14 @@
 import breaker { Endpoints, Reply, Stream }
 import tasks
 import ./helpers {
-  FakePlayer, Player, TimedLog, bad_numbered, endpoint, good, good_numbered, monitor_for, stream,
+  FakePlayer, Player, TimedLog, bad_numbered, dials, endpoint, good, good_numbered, lost,
+  monitor_for, resumed, stream,
 }
 
 with breaker
 with Player = FakePlayer {}, Log = TimedLog { started: Clock.monotonic() }
 
 const frozen = "breaker: no reports for news: only repeats for 30s"
-const down = `breaker: no reports for news: unreachable: "connection refused"`
-const resumed = "breaker: reports for news have resumed"
 
 fn frozen_for(time: Duration) -> Text { "breaker: no reports for news: only repeats for {time}" }
 
@@ -26,9 +25,9 @@ fn slow_relay() -> List<Reply> { List.filled_by(600, second => good_numbered(sec
 
 test "a frozen relay is logged once, after 30 s, and its count is kept" {
   play(List.filled(600, bad_numbered(7)) + [8, 9, 10].map(bad_numbered))
-  expect Log.lines == [(30s, frozen), (600s, resumed)]
+  expect Log.lines == [(30s, frozen), (600s, resumed("news"))]
   expect Player.halted == ["news"]
-  expect Endpoints.dial_count(endpoint("news")) == 602
+  expect dials("news") == 602
 }
 
 test "caches that take turns with old reports are frozen too" {
@@ -49,7 +48,7 @@ test "with a setting of 5 s, that relay is logged 5 s after each report" {
 
   expect Log.lines.size == 119
   for index, line in Log.lines {
-    expect line == ((index + 1) * 5s, if index % 2 == 0 { frozen_for(5s) } else { resumed })
+    expect line == ((index + 1) * 5s, if index % 2 == 0 { frozen_for(5s) } else { resumed("news") })
   }
 }
 
@@ -69,12 +68,12 @@ test "after a long outage, only a new report says that reports have resumed" {
   play(
     [good_numbered(7)].list() + List.filled(60, Reply.unreachable) + [7, 7, 7, 8].map(good_numbered)
   )
-  expect Log.lines == [(1s, down), (64s, resumed)]
+  expect Log.lines == [(1s, lost("news")), (64s, resumed("news"))]
 }
 
 test "after a short outage a repeat will do, but it doesn't start the 30 s again" {
   play([good_numbered(7), :unreachable].list() + List.filled(60, good_numbered(7)))
-  expect Log.lines == [(1s, down), (2s, resumed), (30s, frozen)]
+  expect Log.lines == [(1s, lost("news")), (2s, resumed("news")), (30s, frozen)]
 }
 
 // Times are drawn in steps of 5 s, so that a repeat often arrives just at the limit.
@@ -85,9 +84,9 @@ data Answer { delay: Steps, content: Content }
 type Answers = List<Answer> where 1 <= it.size <= 24
 
 // Gives each of its answers after that answer's delay, and then no more.
-data SlowRelay { answers: Answers }
+data Delaying { answers: Answers }
 
-SlowRelay is Endpoints {
+Delaying is Endpoints {
   fn fetch(self, url: Url) -> Endpoints.fetch {
     delay = @answers.get(Endpoints.dial_count(url))?.delay
     if tasks.sleep(delay.map(steps => steps * 5s) else forever) is not :woke { return :canceled }
@@ -120,14 +119,14 @@ fn modeled_log(
 
     is_stale = counted.all(((_, time)) => arrival - time >= stale_after)
     line = if answer.content is :unreachable {
-      down
+      lost("news")
     } else if is_stale {
       frozen_for(stale_after)
     } else {
-      resumed
+      resumed("news")
     }
 
-    if (line == resumed) == (lines.size % 2 == 1) { lines.push((arrival, line)) }
+    if (line == resumed("news")) == (lines.size % 2 == 1) { lines.push((arrival, line)) }
   }
 
   lines
@@ -140,7 +139,7 @@ test "the log says once, and on time, when a stream loses its reports or gets th
 ) {
   (interval, stale_after) = ((interval_steps + 1) * 5s, (stale_steps + 1) * 10s)
   Endpoints.script(endpoint("news"), answers.map(answer => answer.reply()))
-  with Endpoints = SlowRelay { answers } {
+  with Endpoints = Delaying { answers } {
     _ = monitor_for(1h, () => {
       _ = breaker.register(Stream { ..stream("news", 1), interval, stale_after, timeout: forever })
     })

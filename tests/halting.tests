@@ -1,8 +1,8 @@
 import breaker { Endpoints, Reply, Stream, Thresholds, Window }
 import sim
 import ./helpers {
-  FakePlayer, Player, bad, bad_numbered, endpoint, garbled, good, good_numbered, lossy, monitor_for,
-  numbered, slow, stream,
+  Brittle, FakePlayer, Player, bad, bad_numbered, dials, endpoint, garbled, good, good_numbered,
+  lossy, monitor_for, numbered, slow, stream,
 }
 
 with breaker
@@ -13,7 +13,7 @@ fn halting_dial(window: Window, replies: [Reply]) -> Int? {
   Endpoints.script(endpoint("a"), replies)
   has_ended = monitor_for(10m, () => { _ = breaker.register(stream("a", window)) })
   expect Player.halted.size == if has_ended { 1 } else { 0 }
-  if has_ended { Endpoints.dial_count(endpoint("a")) } else { none }
+  if has_ended { dials("a") } else { none }
 }
 
 test "a full window of bad reports halts the stream once, and ends the dialing" {
@@ -72,17 +72,7 @@ test "bad reports on both sides of a day's outage are consecutive" {
   })
 
   expect Player.halted == ["a"]
-  expect Endpoints.dial_count(endpoint("a")) == outage.size + 2
-}
-
-// Wraps the scripted endpoints, as an importer's provider might, and panics if one is unreachable.
-data Brittle {}
-
-Brittle is Endpoints {
-  fn fetch(self, url: Url) -> Endpoints.fetch {
-    :body(body) = Endpoints.fetch(url) else panic("the provider's bug")
-    :body(body)
-  }
+  expect dials("a") == outage.size + 2
 }
 
 test "a poll that panics neither resets the counts nor adds to them" {
@@ -93,7 +83,7 @@ test "a poll that panics neither resets the counts nor adds to them" {
   }
 
   expect Player.halted == ["a"]
-  expect Endpoints.dial_count(endpoint("a")) == 4
+  expect dials("a") == 4
 }
 
 test "one bad report that's fetched again and again counts once" {

@@ -3,29 +3,13 @@
 import breaker { Channel, Endpoints, Reply, Status, Stream }
 import tasks
 import ./helpers {
-  Book, Entries, FakePlayer, Player, TimedLog, bad, bad_numbered, down, endpoint, good,
-  good_numbered, monitor_for, slow, status, status_of, stream,
+  Book, Entries, FakePlayer, Player, TimedLog, bad, bad_numbered, dials, down, endpoint, good,
+  good_numbered, handled, holding, improved, join, lost, monitor_for, released, resumed, script,
+  slow, status, status_of, stream,
 }
 
 with breaker
 with Player = FakePlayer {}, Book = Entries {}, Log = TimedLog { started: Clock.monotonic() }
-
-// Scripts an endpoint with runs of equal replies.
-fn script(name: Str, runs: [(Size, Reply)]) {
-  for (count, reply) in runs { Endpoints.script(endpoint(name), List.filled(count, reply)) }
-}
-
-// Its handler logs what it finds, so that the log shows when it began.
-fn join(channel: Channel, name: Str) {
-  member = Stream { ..stream(name, 3), halt: () => describe_halt(name, channel) }
-  Book.put(name, breaker.register(member, channel))
-}
-
-fn describe_halt(name: Str, channel: Channel) {
-  Status { state, counts } = status_of(name)
-  ready = channel.ready().join(" ")
-  Log.line("handler: {name} is {state.name}, {counts.loss} and {counts.round_trip}, ready: {ready}")
-}
 
 // Registers `main` at 0 s and `backup` at 0.5 s, and calls `look` just after this time.
 fn play(time: Duration, look: fn(Channel)) {
@@ -39,21 +23,6 @@ fn play(time: Duration, look: fn(Channel)) {
   })
 }
 
-fn holding(name: Str) -> Text { "breaker: holding {name}: news has 0 ready and needs 1" }
-fn improved(name: Str) -> Text { "breaker: no longer holding {name}: it has improved" }
-fn released(name: Str) -> Text { "breaker: no longer holding {name}: it's halted" }
-
-fn lost(name: Str) -> Text {
-  "breaker: no reports for {name}: unreachable: \"connection refused\""
-}
-
-fn resumed(name: Str) -> Text { "breaker: reports for {name} have resumed" }
-
-// The line from the handler of `main`.
-fn handled(count: Int, ready: Str) -> Text {
-  "handler: main is halted, {count} and {count}, ready: {ready}"
-}
-
 test "a stream with a ready backup is halted, and that backup is then held" {
   script("main", [(20, bad)])
   script("backup", [(5, good), (20, bad)])
@@ -63,7 +32,7 @@ test "a stream with a ready backup is halted, and that backup is then held" {
   })
 
   expect Log.lines == [(2s, handled(3, "backup")), (7.5s, holding("backup"))]
-  expect Endpoints.dial_count(endpoint("main")) == 3
+  expect dials("main") == 3
 }
 
 test "trouble that both share halts neither" {
@@ -90,7 +59,7 @@ test "a stream is held while its backup is unreachable" {
   script("main", [(20, bad)])
   script("backup", [(4, down), (20, good)])
   play(10s, _ => {})
-  expect Endpoints.dial_count(endpoint("main")) == 6
+  expect dials("main") == 6
   expect Log.lines == [
     (0.5s, lost("backup")),
     (2s, holding("main")),

@@ -4,7 +4,7 @@ import breaker { Endpoints, Registration, Stream }
 import runs
 import sim
 import tasks
-import ./helpers { bad, endpoint, good, status, stream }
+import ./helpers { Stop, bad, endpoint, good, monitor_until, status, stream }
 
 with breaker
 with Diary = Events {}
@@ -65,27 +65,7 @@ fn handle(steps: Steps) {
   carry_out(steps)
 }
 
-type Stop = failure | deadline | cancel
-type Shutdown {}
-
 const stop_time = 1500ms
-
-fn monitor_until_stop(how: Stop, steps: Steps) {
-  tasks.cancel_when(
-    () => tasks.limit_waits(if how is :deadline { stop_time } else { forever }, () => {
-      breaker.monitor(() => {
-        _ = runs.start(() => carry_out(steps))
-        if how is :failure {
-          _ = tasks.sleep(stop_time)
-          fail Shutdown {}
-        }
-      }) catch Shutdown(_) {}
-    }),
-    () => {
-      _ = tasks.sleep(if how is :cancel { stop_time } else { forever })
-    },
-  )
-}
 
 fn dials_and_handlers() -> (Int, Int) { (Endpoints.fetch.calls.size, Diary.events().handlers) }
 
@@ -103,7 +83,7 @@ test "whoever registers a stream, a stop ends all polling, and only waits for th
     only: [],
     () => tasks.all(
       () => {
-        monitor_until_stop(how, steps)
+        monitor_until(stop_time, how, () => { _ = runs.start(() => carry_out(steps)) })
         Clock.monotonic()
       },
       () => {

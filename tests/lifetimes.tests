@@ -3,7 +3,7 @@
 import breaker { Endpoints, Stream }
 import sim
 import tasks
-import ./helpers { FakePlayer, Player, bad, bad_report, endpoint, good, monitor_for, stream }
+import ./helpers { FakePlayer, Player, Stubborn, bad, dials, endpoint, good, monitor_for, stream }
 
 with breaker
 with Player = FakePlayer {}
@@ -25,7 +25,7 @@ test "each stream has its own counts, window and handler" {
   })
 
   expect Player.halted == ["c", "a"]
-  expect ["a", "b", "c"].map(name => Endpoints.dial_count(endpoint(name))) == [3, 10, 2]
+  expect ["a", "b", "c"].map(name => dials(name)) == [3, 10, 2]
 }
 
 test "a silent endpoint, a stuck handler and one that panics don't hold up another stream" {
@@ -41,7 +41,7 @@ test "a silent endpoint, a stuck handler and one that panics don't hold up anoth
 
   expect Player.halted == ["a"]
   expect sim.panic_count() == 1
-  expect Endpoints.dial_count(endpoint("panics")) == 2
+  expect dials("panics") == 2
 }
 
 test "a handler can register a fallback stream" {
@@ -76,7 +76,7 @@ test "an unregistered stream is neither dialed nor halted, and the others go on"
   })
 
   expect Player.halted == ["b"]
-  expect Endpoints.dial_count(endpoint("a")) == 2
+  expect dials("a") == 2
 }
 
 test "a stream that's unregistered as its last report arrives isn't halted afterward" {
@@ -89,16 +89,6 @@ test "a stream that's unregistered as its last report arrives isn't halted after
   }))
 
   expect Player.halted.last() == "unregistered"
-}
-
-// Takes a second to fetch a report, and returns it even if it's canceled meanwhile.
-data Stubborn {}
-
-Stubborn is Endpoints {
-  fn fetch(self, _endpoint: Url) -> Endpoints.fetch {
-    _ = as_cleanup(() => tasks.sleep(1s))
-    :body(copy bad_report.bytes)
-  }
 }
 
 test "a report that arrives after its stream is unregistered halts nothing" {
@@ -140,7 +130,7 @@ test "a cancel stops the polling and halts nothing" {
   expect not monitor_for(1.5s, () => { _ = breaker.register(stream("a", 3)) })
   _ = tasks.sleep(1m)
   expect Player.halted.is_empty()
-  expect Endpoints.dial_count(endpoint("a")) == 2
+  expect dials("a") == 2
 }
 
 test "a failure while registering stops the polling, and reaches the caller at once" {

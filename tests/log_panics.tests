@@ -4,46 +4,23 @@ import breaker { Channel, Endpoints, Reply, Stream }
 import sim
 import tasks
 import ./helpers {
-  Book, Entries, FakePlayer, Player, bad, down, endpoint, good, monitor_for, status, status_of,
-  stream,
+  Book, Entries, FakePlayer, Player, TimedLog, bad, describe_halt, dials, down, endpoint, good,
+  handled, join, lost, monitor_for, now, resumed, status, status_of, stream,
 }
 
 with breaker
-with Player = FakePlayer {}, Book = Entries {}, Journal = Lines { started: Clock.monotonic() }
+with Player = FakePlayer {}, Book = Entries {}, Log = TimedLog { started: Clock.monotonic() }
 
-// Keeps each line that the log was given, with its time, whether or not the log then panicked.
-shared port Journal = Lines { elapsed, add, given }
-
-data Lines { started: MonotonicTime, lines: List<Text> = [] }
-
-fn Lines.elapsed(self) -> Duration { Clock.monotonic() - @started }
-fn Lines.add(edit self, line: Str) { @lines.push("{@elapsed()} {line}") }
-fn Lines.given(self) -> List<Text> { @lines }
-
-// Panics at a line that has any of these words.
+// Passes each line on to the log around it, and then panics if it has any of these words.
 data Touchy { words: List<Text> }
 
 Touchy is Log {
   fn line(self, line: LogLine) {
-    Journal.add("{line}")
+    Log.line(line)
     if @words.any(word => "{line}".contains(word)) { panic("the log's bug") }
   }
 
   forward record, is_enabled
-}
-
-fn now() -> Duration { Journal.elapsed() }
-fn dials(name: Str) -> Int { Endpoints.dial_count(endpoint(name)) }
-
-// Its handler tells the player when it began, and who was ready.
-fn join(channel: Channel, name: Str) {
-  member = Stream { ..stream(name, 3), halt: () => describe_halt(name, channel) }
-  Book.put(name, breaker.register(member, channel))
-}
-
-fn describe_halt(name: Str, channel: Channel) {
-  ready = channel.ready().join(" ")
-  Player.halt("{name} at {now()}, ready: {ready}")
 }
 
 test "a stream is halted and its handler runs, whichever line about its gap panics" {
@@ -56,10 +33,7 @@ test "a stream is halted and its handler runs, whichever line about its gap pani
 
   expect now() == 3s and dials("a") == 4 and status_of("a") == status(:halted, 3, 3)
   expect Player.halted == ["a"] and sim.panic_count() == words.size
-  expect Journal.given() == [
-    `2s breaker: no reports for a: unreachable: "connection refused"`,
-    "3s breaker: reports for a have resumed",
-  ]
+  expect Log.lines == [(2s, lost("a")), (3s, resumed("a"))]
 }
 
 test "a member is held and then halted, even if every line panics" {
@@ -78,7 +52,8 @@ test "a member is held and then halted, even if every line panics" {
   }
 
   expect status_of("main") == status(:halted, 5, 5)
-  expect Player.halted == ["main at 4s, ready: backup"]
+  expect Log.lines.filter(((_, line)) => line.starts_with("handler"))
+    == [(4s, handled(5, "backup"))]
   expect dials("backup") == 6 and sim.panic_count() == 4
 }
 
@@ -94,7 +69,7 @@ test "a panic at a clear's line reaches the clear's caller, and the clear stands
     })
   }
 
-  expect status_of("main") == status(:stopped, 1, 1) and Journal.given().size == 2
+  expect status_of("main") == status(:stopped, 1, 1) and Log.lines.size == 2
 }
 
 type Answer = good | bad | down
@@ -112,23 +87,29 @@ table Kind.word(self) -> Str {
 // Runs two members and a stream with no channel. Returns all that the importer can see of them.
 fn play(scripts: [Answers; 3], words: [Text]) -> List<Text> {
   (names, news) = (["main", "backup", "alone"], Channel("news"))
-  with Journal = Lines { started: Clock.monotonic() }, Log = Touchy { words: copy words } {
-    _ = monitor_for(7.9s, () => {
-      for index, name in names {
-        replies = scripts[index].map(answer => [good, bad, down][Int(answer)])
-        url = endpoint("{words.size}/{name}")
-        Endpoints.script(url, replies)
-        member = Stream { ..stream(name, 1), endpoint: url, halt: () => note_halt(name, news) }
-        Book.put(name, breaker.register(member, if name == "alone" { none } else { news }))
-        _ = tasks.sleep(100ms)
-      }
-    })
+  with Log = TimedLog { started: Clock.monotonic() } {
+    with Log = Touchy { words: copy words } {
+      _ = monitor_for(7.9s, () => {
+        for index, name in names {
+          replies = scripts[index].map(answer => [good, bad, down][Int(answer)])
+          url = endpoint("{words.size}/{name}")
+          Endpoints.script(url, replies)
+          member = Stream {
+            ..stream(name, 1),
+            endpoint: url,
+            halt: () => describe_halt(name, news),
+          }
 
-    Journal.given() + names.map(name => "{dials("{words.size}/{name}")} dials, {status_of(name)}")
+          Book.put(name, breaker.register(member, if name == "alone" { none } else { news }))
+          _ = tasks.sleep(100ms)
+        }
+      })
+    }
+
+    Log.lines.map(((time, line)) => "{time} {line}")
+      + names.map(name => "{dials("{words.size}/{name}")} dials, {status_of(name)}")
   }
 }
-
-fn note_halt(name: Str, channel: Channel) { Journal.add("handler of {name}, {channel.ready()}") }
 
 test "whichever lines panic, the dials, counts, handlers and lines are as if none had" (
   scripts: [Answers; 3],

@@ -1,7 +1,7 @@
 import breaker { Endpoints }
 import sim
 import system { FakeLog }
-import ./helpers { FakePlayer, Player, bad, endpoint, good, monitor_for, stream }
+import ./helpers { Buggy, FakePlayer, Player, bad, endpoint, good, monitor_for, stream }
 
 with breaker
 with Player = FakePlayer {}, Log = FakeLog.new()
@@ -33,12 +33,6 @@ test "a call that breaks is logged without its endpoint" {
   Endpoints.fetch.answer_next(:malformed)
   _ = monitor_for(1m, () => { _ = breaker.register(stream("a", 1)) })
   expect Log.lines == ["breaker: no reports for a: the call broke"]
-}
-
-data Buggy {}
-
-Buggy is Endpoints {
-  fn fetch(self, _endpoint: Url) -> Endpoints.fetch { panic("the provider's bug") }
 }
 
 test "a poll that panics is logged without its endpoint" with Endpoints = Buggy {} {

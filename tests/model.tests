@@ -1,7 +1,7 @@
 // Compares the package with a plain reading of the spec, on generated scripts.
 
 import breaker { Endpoints, Reply }
-import ./helpers { FakePlayer, Player, endpoint, monitor_for, stream }
+import ./helpers { FakePlayer, Player, dials, endpoint, monitor_for, script, stream }
 
 with breaker
 with Player = FakePlayer {}
@@ -63,11 +63,11 @@ fn expect_halts_as_modeled(scripts: [Script]) {
   _ = monitor_for(3m, () => register_all(scripts))
   for index, script in scripts {
     halts = Player.halted.count(name => name == "{index}")
-    dials = Endpoints.dial_count(endpoint("{index}"))
+    dialed = dials("{index}")
     if halting_dial(script) is some(dial) {
-      expect halts == 1 and dials == dial
+      expect halts == 1 and dialed == dial
     } else {
-      expect halts == 0 and dials > script.steps.size
+      expect halts == 0 and dialed > script.steps.size
     }
   }
 }

@@ -4,14 +4,12 @@ import breaker { Channel, Endpoints, Reply, Stream }
 import sim
 import tasks
 import ./helpers {
-  FakePlayer, Player, bad, bad_numbered, endpoint, garbled, good, good_numbered, lossy, monitor_for,
-  slow, stream,
+  FakePlayer, Player, Shutdown, bad, bad_numbered, endpoint, garbled, good, good_numbered, lossy,
+  monitor_for, slow, stream,
 }
 
 with breaker
 with Player = FakePlayer {}
-
-type Shutdown {}
 
 // Whether a lone member is ready after each of these replies. Its repeats are stale after 3 s.
 fn readiness(replies: [Reply]) -> List<Bool> {

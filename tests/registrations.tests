@@ -2,7 +2,9 @@
 
 import breaker { Endpoints, Reply, Stream }
 import tasks
-import ./helpers { FakePlayer, Player, bad, bad_numbered, endpoint, good, monitor_for, stream }
+import ./helpers {
+  FakePlayer, Player, bad, bad_numbered, dials, endpoint, good, monitor_for, stream,
+}
 
 with breaker
 with Player = FakePlayer {}
@@ -19,7 +21,7 @@ test "two streams that poll one endpoint at the same moments each fill their own
   }))
 
   expect Player.halted.sorted() == ["a", "b"]
-  expect Endpoints.dial_count(endpoint("shared")) == 7
+  expect dials("shared") == 7
 }
 
 test "one stream's report doesn't move the counts of another on the same endpoint" {
@@ -31,7 +33,7 @@ test "one stream's report doesn't move the counts of another on the same endpoin
   })
 
   expect Player.halted == ["a"]
-  expect Endpoints.dial_count(endpoint("shared")) == 7
+  expect dials("shared") == 7
 }
 
 test "unregistering one of two identical streams leaves the other" {
@@ -43,7 +45,7 @@ test "unregistering one of two identical streams leaves the other" {
   })
 
   expect Player.halted == ["a"]
-  expect Endpoints.dial_count(endpoint("a")) == 4
+  expect dials("a") == 4
 }
 
 test "a halted stream that's registered again starts from zero, and can be halted again" {
@@ -58,7 +60,7 @@ test "a halted stream that's registered again starts from zero, and can be halte
   })
 
   expect Player.halted == ["a", "a"]
-  expect Endpoints.dial_count(endpoint("a")) == 6
+  expect dials("a") == 6
 }
 
 test "a numbered report that one registration has counted is new to another" {

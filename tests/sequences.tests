@@ -2,7 +2,7 @@
 
 import breaker { Endpoints, Reply }
 import system { FakeLog }
-import ./helpers { FakePlayer, Player, bad, endpoint, monitor_for, stream }
+import ./helpers { FakePlayer, Player, bad, dials, endpoint, monitor_for, stream }
 
 with breaker
 with Player = FakePlayer {}, Log = FakeLog.new()
@@ -14,7 +14,7 @@ fn bad_written(sequence: Str) -> Reply {
 fn expect_halt_at_last(sequences: [Str]) {
   Endpoints.script(endpoint("a"), sequences.map(bad_written))
   expect monitor_for(1m, () => { _ = breaker.register(stream("a", 3)) })
-  expect Player.halted == ["a"] and Endpoints.dial_count(endpoint("a")) == sequences.size
+  expect Player.halted == ["a"] and dials("a") == sequences.size
   expect Log.lines.is_empty()
 }
 

@@ -5,28 +5,12 @@ import runs
 import sim
 import tasks
 import ./helpers {
-  Book, Entries, FakePlayer, Player, bad, endpoint, good, monitor_for, status, status_of, stream,
+  Book, Entries, FakePlayer, Player, Stop, bad, dials, endpoint, good, monitor_for, monitor_until,
+  status, status_of, stream,
 }
 
 with breaker
 with Player = FakePlayer {}, Book = Entries {}
-
-type Shutdown {}
-
-// Monitors until it's stopped at this time, by a failure or by a cancel.
-fn monitor_until(time: Duration, does_fail: Bool, body: scope fn()) {
-  tasks.limit_waits(if does_fail { forever } else { time }, () => {
-    breaker.monitor(() => {
-      body()
-      if does_fail {
-        _ = tasks.sleep(time)
-        fail Shutdown {}
-      }
-    }) catch Shutdown(_) {}
-  })
-}
-
-fn dials_of(name: Str) -> Int { Endpoints.dial_count(endpoint(name)) }
 
 test "a cancel stops the polling only once the body has returned" {
   sim.set_max_delay(0ms)
@@ -37,7 +21,7 @@ test "a cancel stops the polling only once the body has returned" {
   }))
 
   _ = tasks.sleep(1m)
-  expect Endpoints.dial_count(endpoint("a")) == 5
+  expect dials("a") == 5
 }
 
 fn register_again_after(time: Duration) {
@@ -54,33 +38,33 @@ fn register_first(time: Duration) {
 }
 
 test "a stream that a background run registers as the monitor stops is never dialed" {
-  (does_fail, is_from_handler) = (each(false, true), each(false, true))
+  (how, is_from_handler) = (each(Stop.all), each(false, true))
   sim.set_max_delay(0ms)
 
   // The bad reports at the end keep a failing test from running forever.
   Endpoints.script(endpoint("again"), List.filled(10, each(good, bad)) + List.filled(3, bad))
   started = Clock.monotonic()
-  simulate(only: [], () => monitor_until(2s, does_fail, () => {
+  simulate(only: [], () => monitor_until(2s, how, () => {
     if is_from_handler { register_first(30s) } else { register_again_after(30s) }
   }))
 
   expect Clock.monotonic() - started == 2s
-  expect dials_of("again") == 0 and Player.halted.is_empty()
+  expect dials("again") == 0 and Player.halted.is_empty()
   expect status_of("again") == status(:stopped, 0, 0)
 }
 
 test "a background run keeps the monitor running, and so does the stream that it registers" {
   Endpoints.script(endpoint("again"), List.filled(9, bad))
   started = Clock.monotonic()
-  (_, dials) = tasks.all(
+  (_, seen) = tasks.all(
     () => monitor_for(1m, () => register_first(3s)),
     () => [2.9s, 200ms, 1s].map(time => {
       _ = tasks.sleep(time)
-      dials_of("again")
+      dials("again")
     }),
   )
 
-  expect dials == [0, 1, 2] and dials_of("again") == 3
+  expect seen == [0, 1, 2] and dials("again") == 3
   expect Clock.monotonic() - started == 5s and Player.halted == ["again"]
 }
 
@@ -108,19 +92,19 @@ fn carry_out(actions: Actions, depth: Int) {
   }
 }
 
-fn dials_and_halts() -> (Int, Int) { (Endpoints.dial_count(endpoint("a")), Player.halted.size) }
+fn dials_and_halts() -> (Int, Int) { (dials("a"), Player.halted.size) }
 
 test "whatever handlers do, nothing is dialed or halted after a stop, and it takes 5 s at most" (
   actions: Actions,
   seconds: Seconds,
-  does_fail: Bool,
+  how: Stop,
 ) {
   sim.allow_panics(100)
   sim.set_max_delay(0ms)
   Endpoints.script(endpoint("a"), List.filled(100, bad))
   (started, stop) = (Clock.monotonic(), (seconds + 1) * 1s)
   (_, at_stop) = tasks.all(
-    () => monitor_until(stop, does_fail, () => register_chain(1, actions, 3)),
+    () => monitor_until(stop, how, () => register_chain(1, actions, 3)),
     () => {
       _ = tasks.sleep(stop + 1ms)
       dials_and_halts()
@@ -141,7 +125,9 @@ test "a monitor hides no deadline from its body, and one that ends by itself isn
   })))
 }
 
-fn monitor_briefly() { monitor_until(1s, false, () => register_again_after(30s)) }
+fn monitor_briefly() {
+  monitor_until(1s, :deadline, () => register_again_after(30s))
+}
 
 test "the cancel of a monitor inside another refuses only its own streams" {
   for name in ["a", "b"] { Endpoints.script(endpoint(name), [bad]) }
@@ -155,5 +141,5 @@ test "the cancel of a monitor inside another refuses only its own streams" {
     })
   })
 
-  expect Player.halted == ["b"] and dials_of("again") == 0
+  expect Player.halted == ["b"] and dials("again") == 0
 }
