@@ -1,6 +1,6 @@
 // Clearing a stream's counts.
 
-import breaker { Channel, Endpoints, Reply, Stream }
+import breaker { Channel, Endpoints, Stream }
 import tasks
 import ./helpers {
   Book, Entries, FakePlayer, Player, TimedLog, bad, bad_numbered, cleared, dials, endpoint, good,

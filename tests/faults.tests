@@ -13,7 +13,7 @@ test "whichever calls are lost, late or panic, just the degraded streams are hal
   }
 
   // A simulated cancel ends a stream's task just as `unregister` does, and no code could tell them
-  // apart. lifetimes.tests covers that.
+  // apart. stopping.tests covers that.
   simulate(except: [:cancel], () => breaker.monitor(() => {
     healthy = breaker.register(stream("healthy", 2))
     for name in ["a", "b"] { _ = breaker.register(stream(name, 2)) }

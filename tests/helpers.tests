@@ -167,3 +167,8 @@ pub fn resumed(name: Str) -> Text { "breaker: reports for {name} have resumed" }
 pub fn lost(name: Str) -> Text {
   "breaker: no reports for {name}: unreachable: \"connection refused\""
 }
+
+// A handler that needs this long.
+pub fn halt_after(time: Duration, name: Str) {
+  if tasks.sleep(time) is :woke { Player.halt(name) }
+}

@@ -1,6 +1,6 @@
 // When a member of a channel is halted, when it's held, and what the log says of that.
 
-import breaker { Channel, Endpoints, Reply, Status, Stream }
+import breaker { Channel, Endpoints, Stream }
 import tasks
 import ./helpers {
   Book, Entries, FakePlayer, Player, TimedLog, bad, bad_numbered, dials, down, endpoint, good,

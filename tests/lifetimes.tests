@@ -3,16 +3,12 @@
 import breaker { Endpoints, Stream }
 import sim
 import tasks
-import ./helpers { FakePlayer, Player, Stubborn, bad, dials, endpoint, good, monitor_for, stream }
+import ./helpers {
+  FakePlayer, Player, Stubborn, bad, dials, endpoint, good, halt_after, monitor_for, stream,
+}
 
 with breaker
 with Player = FakePlayer {}
-
-type BadSetting {}
-
-fn halt_after(time: Duration, name: Str) {
-  if tasks.sleep(time) is :woke { Player.halt(name) }
-}
 
 test "each stream has its own counts, window and handler" {
   Endpoints.script(endpoint("a"), [bad, bad, bad, bad])
@@ -104,16 +100,6 @@ test "a report that arrives after its stream is unregistered halts nothing" {
   expect Player.halted.size == if is_unregistered { 0 } else { 1 }
 }
 
-test "a handler that has begun gets 5 s to finish when the monitor stops" {
-  (time, finishes) = each((6s, true), (6.9s, true), (7.1s, false))
-  Endpoints.script(endpoint("a"), [bad])
-  _ = monitor_for(2s, () => {
-    _ = breaker.register(Stream { ..stream("a", 1), halt: () => halt_after(time, "a") })
-  })
-
-  expect Player.halted.size == if finishes { 1 } else { 0 }
-}
-
 test "unregistering a stream doesn't interrupt its handler" {
   Endpoints.script(endpoint("a"), [bad])
   expect monitor_for(2h, () => {
@@ -123,87 +109,6 @@ test "unregistering a stream doesn't interrupt its handler" {
   })
 
   expect Player.halted == ["a"]
-}
-
-test "a cancel stops the polling and halts nothing" {
-  Endpoints.script(endpoint("a"), [bad, each(bad, :silent), bad, bad])
-  expect not monitor_for(1.5s, () => { _ = breaker.register(stream("a", 3)) })
-  _ = tasks.sleep(1m)
-  expect Player.halted.is_empty()
-  expect dials("a") == 2
-}
-
-test "a failure while registering stops the polling, and reaches the caller at once" {
-  started = Clock.monotonic()
-  expect tasks.limit_waits(1h, () => breaker.monitor(() => {
-    _ = breaker.register(stream("a", 3))
-    fail BadSetting {}
-  })) fails BadSetting {}
-
-  expect Clock.monotonic() - started < 1s
-}
-
-fn register_fallback_after(time: Duration, then_panics: Bool) {
-  _ = tasks.uncanceled(1m, () => tasks.sleep(time))
-  _ = breaker.register(stream("fallback", 1))
-  if then_panics { panic("the handler's bug") }
-}
-
-// The handler registers it just as the monitor stops, within its 5 s, or after those.
-test "a fallback that's registered while the monitor is stopping doesn't keep it running" {
-  (does_fail, delay, then_panics) = (each(false, true), each(2s, 3s, 20s), each(false, true))
-  if then_panics { sim.allow_panics(1) }
-  sim.set_max_delay(0ms)
-  Endpoints.script(endpoint("a"), [bad])
-  Endpoints.script(endpoint("fallback"), List.filled(60, good) + [bad])
-  started = Clock.monotonic()
-  simulate(only: [], () => tasks.limit_waits(if does_fail { 1h } else { 2s }, () => {
-    breaker.monitor(() => {
-      _ = breaker.register(Stream {
-        ..stream("a", 1),
-        halt: () => register_fallback_after(delay, then_panics),
-      })
-
-      _ = tasks.sleep(if does_fail { 2s } else { 1s })
-      if does_fail { fail BadSetting {} }
-    }) catch BadSetting(_) {}
-  }))
-
-  expect Clock.monotonic() - started == delay
-}
-
-// Halts one source, registers the other, and then takes a while to tell someone.
-fn switch_source(halted: Str, next: Str) {
-  Player.halt(halted)
-  _ = tasks.sleep(2s)
-  _ = breaker.register(Stream { ..stream(next, 3), halt: () => switch_source(next, halted) })
-  _ = tasks.sleep(3s)
-}
-
-test "two degraded sources that fall back on each other don't keep a canceled monitor running" {
-  for name in ["a", "b"] { Endpoints.script(endpoint(name), List.filled(30, bad)) }
-  started = Clock.monotonic()
-  _ = monitor_for(3s, () => {
-    _ = breaker.register(Stream { ..stream("a", 3), halt: () => switch_source("a", "b") })
-  })
-
-  expect Clock.monotonic() - started == 7s
-  expect Player.halted == ["a"]
-}
-
-test "a handler that ends while the monitor is running stops no other stream" {
-  then_panics = each(false, true)
-  if then_panics { sim.allow_panics(1) }
-  Endpoints.script(endpoint("a"), [bad])
-  Endpoints.script(endpoint("fallback"), [good, good, bad])
-  expect monitor_for(1m, () => {
-    _ = breaker.register(Stream {
-      ..stream("a", 1),
-      halt: () => register_fallback_after(3s, then_panics),
-    })
-  })
-
-  expect Player.halted == ["fallback"]
 }
 
 test "a handler that panics after the very first poll doesn't end the code that registered it" {

@@ -1,6 +1,6 @@
 // A panic in the importer's own log costs only that line.
 
-import breaker { Channel, Endpoints, Reply, Stream }
+import breaker { Channel, Endpoints, Stream }
 import sim
 import tasks
 import ./helpers {

@@ -1,11 +1,10 @@
 // Which members of a channel are ready.
 
 import breaker { Channel, Endpoints, Reply, Stream }
-import sim
 import tasks
 import ./helpers {
-  FakePlayer, Player, Shutdown, bad, bad_numbered, endpoint, garbled, good, good_numbered, lossy,
-  monitor_for, slow, stream,
+  FakePlayer, Player, bad, bad_numbered, endpoint, garbled, good, good_numbered, lossy, monitor_for,
+  slow, stream,
 }
 
 with breaker
@@ -89,20 +88,4 @@ test "a channel names its own ready members, in the order of their registration"
     _ = tasks.sleep(2.5s)
     expect channel.ready() == ["c", "a", "b", "a"] and namesake.ready() == ["other"]
   })
-}
-
-test "no member is ready once its monitor has been canceled, has failed or has panicked" {
-  how = each("cancel", "failure", "panic")
-  if how == "panic" { sim.allow_panics(1) }
-  Endpoints.script(endpoint("a"), [good, good])
-  channel = Channel("news")
-  tasks.isolated(() => tasks.limit_waits(700ms, () => breaker.monitor(() => {
-    _ = breaker.register(stream("a", 3), channel)
-    _ = tasks.sleep(500ms)
-    expect channel.ready() == ["a"]
-    if how == "failure" { fail Shutdown {} }
-    if how == "panic" { panic("the body's bug") }
-  }))) catch _ {}
-
-  expect channel.ready().is_empty()
 }

@@ -1,6 +1,6 @@
 // Each registration stands alone, even if another has the same endpoint or the same stream.
 
-import breaker { Endpoints, Reply, Stream }
+import breaker { Endpoints, Stream }
 import tasks
 import ./helpers {
   FakePlayer, Player, bad, bad_numbered, dials, endpoint, good, monitor_for, stream,

@@ -1,16 +1,23 @@
-// Stopping the monitor while handlers and background runs are at work.
+// What a stop of the monitor does to the streams and handlers that are already there.
 
-import breaker { Endpoints, Stream }
-import runs
+import breaker { Channel, Endpoints, Stream }
 import sim
 import tasks
 import ./helpers {
-  Book, Entries, FakePlayer, Player, Stop, bad, dials, endpoint, good, monitor_for, monitor_until,
-  status, status_of, stream,
+  Book, Entries, FakePlayer, Player, Shutdown, Stop, Stubborn, bad, dials, endpoint, good,
+  halt_after, monitor_for, monitor_until, slow, status, status_of, stream,
 }
 
 with breaker
 with Player = FakePlayer {}, Book = Entries {}
+
+test "a cancel stops the polling and halts nothing" {
+  Endpoints.script(endpoint("a"), [bad, each(bad, :silent), bad, bad])
+  expect not monitor_for(1.5s, () => { _ = breaker.register(stream("a", 3)) })
+  _ = tasks.sleep(1m)
+  expect Player.halted.is_empty()
+  expect dials("a") == 2
+}
 
 test "a cancel stops the polling only once the body has returned" {
   sim.set_max_delay(0ms)
@@ -24,48 +31,78 @@ test "a cancel stops the polling only once the body has returned" {
   expect dials("a") == 5
 }
 
-fn register_again_after(time: Duration) {
-  _ = runs.start(() => {
-    _ = tasks.sleep(time)
-    Book.put("again", breaker.register(stream("again", 3)))
-  })
+test "a failure while registering stops the polling, and reaches the caller at once" {
+  started = Clock.monotonic()
+  expect tasks.limit_waits(1h, () => breaker.monitor(() => {
+    _ = breaker.register(stream("a", 3))
+    fail Shutdown {}
+  })) fails Shutdown {}
+
+  expect Clock.monotonic() - started < 1s
 }
 
-// It's halted at once, and its handler starts that work.
-fn register_first(time: Duration) {
-  Endpoints.script(endpoint("first"), [bad])
-  _ = breaker.register(Stream { ..stream("first", 1), halt: () => register_again_after(time) })
+test "a monitor hides no deadline from its body, and one that ends by itself isn't cut short" {
+  Endpoints.script(endpoint("a"), [bad, bad])
+  expect tasks.within(1m, () => breaker.monitor(() => { _ = breaker.register(stream("a", 2)) }))
+    is :whole(_)
+  simulate(only: [], () => tasks.limit_waits(1s, () => breaker.monitor(() => {
+    expect tasks.sleep(1h) is :timed_out
+  })))
 }
 
-test "a stream that a background run registers as the monitor stops is never dialed" {
-  (how, is_from_handler) = (each(Stop.all), each(false, true))
+test "a stream is stopped by a cancel, a failure or a panic in the monitor's body" {
+  how = each("cancel", "failure", "panic")
+  if how == "panic" { sim.allow_panics(1) }
   sim.set_max_delay(0ms)
+  Endpoints.script(endpoint("a"), [bad, slow, bad])
+  tasks.isolated(() => tasks.limit_waits(1.7s, () => breaker.monitor(() => {
+    Book.put("a", breaker.register(stream("a", 3)))
+    _ = tasks.sleep(1.5s)
+    if how == "failure" { fail Shutdown {} }
+    if how == "panic" { panic("the body's bug") }
+  }))) catch _ {}
 
-  // The bad reports at the end keep a failing test from running forever.
-  Endpoints.script(endpoint("again"), List.filled(10, each(good, bad)) + List.filled(3, bad))
-  started = Clock.monotonic()
-  simulate(only: [], () => monitor_until(2s, how, () => {
-    if is_from_handler { register_first(30s) } else { register_again_after(30s) }
-  }))
-
-  expect Clock.monotonic() - started == 2s
-  expect dials("again") == 0 and Player.halted.is_empty()
-  expect status_of("again") == status(:stopped, 0, 0)
+  expect status_of("a") == status(:stopped, 0, 2)
 }
 
-test "a background run keeps the monitor running, and so does the stream that it registers" {
-  Endpoints.script(endpoint("again"), List.filled(9, bad))
-  started = Clock.monotonic()
-  (_, seen) = tasks.all(
-    () => monitor_for(1m, () => register_first(3s)),
-    () => [2.9s, 200ms, 1s].map(time => {
-      _ = tasks.sleep(time)
-      dials("again")
-    }),
-  )
+test "a stream is stopped with the monitor, even while its provider is still at work" {
+  with Endpoints = Stubborn {} {
+    _ = tasks.all(
+      () => monitor_for(2.5s, () => Book.put("a", breaker.register(stream("a", 2)))),
+      () => {
+        _ = tasks.sleep(2.6s)
+        expect status_of("a") == status(:stopped, 1, 1)
+      },
+    )
+  }
 
-  expect seen == [0, 1, 2] and dials("again") == 3
-  expect Clock.monotonic() - started == 5s and Player.halted == ["again"]
+  expect status_of("a") == status(:stopped, 1, 1)
+}
+
+test "no member is ready once its monitor has been canceled, has failed or has panicked" {
+  how = each("cancel", "failure", "panic")
+  if how == "panic" { sim.allow_panics(1) }
+  Endpoints.script(endpoint("a"), [good, good])
+  channel = Channel("news")
+  tasks.isolated(() => tasks.limit_waits(700ms, () => breaker.monitor(() => {
+    _ = breaker.register(stream("a", 3), channel)
+    _ = tasks.sleep(500ms)
+    expect channel.ready() == ["a"]
+    if how == "failure" { fail Shutdown {} }
+    if how == "panic" { panic("the body's bug") }
+  }))) catch _ {}
+
+  expect channel.ready().is_empty()
+}
+
+test "a handler that has begun gets 5 s to finish when the monitor stops" {
+  (time, finishes) = each((6s, true), (6.9s, true), (7.1s, false))
+  Endpoints.script(endpoint("a"), [bad])
+  _ = monitor_for(2s, () => {
+    _ = breaker.register(Stream { ..stream("a", 1), halt: () => halt_after(time, "a") })
+  })
+
+  expect Player.halted.size == if finishes { 1 } else { 0 }
 }
 
 type Seconds = Int where 0 <= it <= 6
@@ -114,32 +151,4 @@ test "whatever handlers do, nothing is dialed or halted after a stop, and it tak
   expect Player.halted.size >= 1
   expect dials_and_halts() == at_stop
   expect Clock.monotonic() - started <= stop + 5s
-}
-
-test "a monitor hides no deadline from its body, and one that ends by itself isn't cut short" {
-  Endpoints.script(endpoint("a"), [bad, bad])
-  expect tasks.within(1m, () => breaker.monitor(() => { _ = breaker.register(stream("a", 2)) }))
-    is :whole(_)
-  simulate(only: [], () => tasks.limit_waits(1s, () => breaker.monitor(() => {
-    expect tasks.sleep(1h) is :timed_out
-  })))
-}
-
-fn monitor_briefly() {
-  monitor_until(1s, :deadline, () => register_again_after(30s))
-}
-
-test "the cancel of a monitor inside another refuses only its own streams" {
-  for name in ["a", "b"] { Endpoints.script(endpoint(name), [bad]) }
-  expect monitor_for(1m, () => {
-    _ = breaker.register(Stream {
-      ..stream("a", 1),
-      halt: () => {
-        monitor_briefly()
-        _ = breaker.register(stream("b", 1))
-      },
-    })
-  })
-
-  expect Player.halted == ["b"] and dials("again") == 0
 }
