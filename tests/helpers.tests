@@ -8,7 +8,7 @@ import tasks
 
 // These only say which fakes the helpers expect. Each file of tests provides its own.
 with breaker
-with Log = TimedLog { started: Clock.monotonic() }
+with Player = FakePlayer {}, Log = TimedLog { started: Clock.monotonic() }
 
 pub const good: Reply = :report(0.0, 20ms)
 pub const lossy: Reply = :report(0.2, 20ms)
@@ -91,6 +91,14 @@ pub fn monitor_for(time: Duration, body: scope fn()) -> Bool {
   started = Clock.monotonic()
   tasks.limit_waits(time, () => breaker.monitor(body))
   Clock.monotonic() - started < time
+}
+
+// Plays a script to one stream. Returns the number of the dial that halted it, counting from 1.
+pub fn halting_dial(window: Window, replies: [Reply]) -> Int? {
+  Endpoints.script(endpoint("a"), replies)
+  has_ended = monitor_for(10m, () => { _ = breaker.register(stream("a", window)) })
+  expect Player.halted.size == if has_ended { 1 } else { 0 }
+  if has_ended { dials("a") } else { none }
 }
 
 pub type Stop = failure | deadline | cancel

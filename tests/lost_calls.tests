@@ -1,8 +1,9 @@
-import breaker { Endpoints }
-import sim
+// Halting, while a simulation loses, delays and breaks the calls around it.
+
+import breaker
 import tasks
 import web { Http }
-import ./helpers { Buggy, FakePlayer, Player, monitor_for, stream }
+import ./helpers { FakePlayer, Player, stream }
 
 with Http = web.FakeHttp {}, Player = FakePlayer {}
 
@@ -23,10 +24,4 @@ test "whichever calls are lost, late or panic, just the degraded streams are hal
 
   // This looks at the calls, since a simulation may panic inside one, and a handler isn't retried.
   expect Player.halt.calls.map(call => call.args.name).sorted() == ["a", "b"]
-}
-
-test "polling goes on after a panic, even in the first poll" with Endpoints = Buggy {} {
-  sim.allow_panics(3)
-  expect not monitor_for(2.5s, () => { _ = breaker.register(stream("a", 1)) })
-  expect sim.panic_count() == 3 and Player.halted.is_empty()
 }

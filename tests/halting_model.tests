@@ -37,7 +37,7 @@ fn Step.reply(self) -> Reply {
 
 // The model keeps no counts. It looks back over the reports after each one, and returns the number
 // of the dial that should halt the stream.
-fn halting_dial(script: Script) -> Int? {
+fn modeled_halting_dial(script: Script) -> Int? {
   var readings = List<Reading>()
   for index, step in script.steps {
     reading = step.as_reading() else continue
@@ -64,7 +64,7 @@ fn expect_halts_as_modeled(scripts: [Script]) {
   for index, script in scripts {
     halts = Player.halted.count(name => name == "{index}")
     dialed = dials("{index}")
-    if halting_dial(script) is some(dial) {
+    if modeled_halting_dial(script) is some(dial) {
       expect halts == 1 and dialed == dial
     } else {
       expect halts == 0 and dialed > script.steps.size

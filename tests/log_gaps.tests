@@ -1,3 +1,5 @@
+// What the log says when a stream's reports stop and resume.
+
 import breaker { Endpoints }
 import sim
 import system { FakeLog }
