@@ -9,6 +9,29 @@ import ./helpers {
 with breaker
 with Player = FakePlayer {}
 
+test "each stream has its own counts, window and handler" {
+  Endpoints.script(endpoint("a"), [bad, bad, bad, bad])
+  Endpoints.script(endpoint("b"), [bad, good, bad, good])
+  Endpoints.script(endpoint("c"), [bad, bad, bad, bad])
+  expect not monitor_for(9.5s, () => {
+    for (name, window) in [("a", 3), ("b", 2), ("c", 2)] {
+      _ = breaker.register(stream(name, window))
+    }
+  })
+
+  expect Player.halted == ["c", "a"]
+  expect ["a", "b", "c"].map(name => dials(name)) == [3, 10, 2]
+}
+
+test "a stream outlasts the deadline of the code that registered it" {
+  Endpoints.script(endpoint("a"), [bad, bad, bad])
+  expect monitor_for(1m, () => {
+    _ = tasks.limit_waits(100ms, () => breaker.register(stream("a", 3)))
+  })
+
+  expect Player.halted == ["a"]
+}
+
 fn on_shared_endpoint(name: Str, window: breaker.Window) -> Stream {
   Stream { ..stream(name, window), endpoint: endpoint("shared") }
 }
