@@ -1,10 +1,10 @@
 // What the log says of a relay that keeps repeating itself, and when it says so.
 
-import breaker { Endpoints, Reply, Stream }
+import breaker { Channel, Endpoints, Reply, Stream }
 import tasks
 import ./helpers {
   FakePlayer, Player, TimedLog, bad_numbered, dials, endpoint, good, good_numbered, lost,
-  monitor_for, resumed, stream,
+  monitor_for, resumed, script, stream, wait_until,
 }
 
 with breaker
@@ -33,6 +33,18 @@ test "a frozen relay is logged once, after 30 s, and its count is kept" {
 test "caches that take turns with old reports are frozen too" {
   play(List.filled_by(100, second => good_numbered(second % 2)))
   expect Log.lines == [(31s, frozen)]
+}
+
+test "a frozen relay with no sequence is never logged, and its member stays ready" {
+  script("main", [(100, good)])
+  news = Channel("news")
+  _ = monitor_for(91s, () => {
+    _ = breaker.register(stream("main", 3), news)
+    wait_until(90.2s)
+    expect news.ready() == ["main"]
+  })
+
+  expect Log.lines.is_empty()
 }
 
 test "a relay that publishes every 10 s isn't logged" {

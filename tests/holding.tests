@@ -1,11 +1,12 @@
 // When a member of a channel is halted, when it's held, and what the log says of that.
 
-import breaker { Channel, Endpoints, Stream }
+import breaker { Channel, Endpoints, Reply, Stream }
+import sim
 import tasks
 import ./helpers {
-  Book, Entries, FakePlayer, Player, TimedLog, bad, bad_numbered, dials, down, endpoint, good,
-  good_numbered, handled, holding, improved, join, lost, monitor_for, released, resumed, script,
-  slow, status, status_of, stream,
+  Book, Brittle, Entries, FakePlayer, Player, TimedLog, bad, bad_numbered, dials, down, endpoint,
+  good, good_numbered, good_report, handled, holding, improved, join, lost, monitor_for, released,
+  resumed, script, slow, status, status_of, stream,
 }
 
 with breaker
@@ -82,6 +83,31 @@ test "a stream is held while its backup is losing everything, however fast that 
   })
 
   expect Log.lines == [(2s, holding("main")), (5s, released("main")), (5s, handled(6, "backup"))]
+}
+
+test "a stream is held while its backup's poll has panicked, or brought too large a report" {
+  does_panic = each(false, true)
+  if does_panic { sim.allow_panics(1) }
+  too_large: Reply = :body(good_report.pad_end(262_145))
+  script("main", [(20, bad)])
+  script("backup", [(1, good), (1, if does_panic { down } else { too_large }), (20, good)])
+  with Endpoints = Brittle {} {
+    play(10s, _ => {})
+  }
+
+  reason = if does_panic {
+    `the poll was stopped: "the work panicked"`
+  } else {
+    "the body is too large: over 262144 bytes"
+  }
+
+  expect Log.lines == [
+    (1.5s, "breaker: no reports for backup: {reason}"),
+    (2s, holding("main")),
+    (2.5s, resumed("backup")),
+    (3s, released("main")),
+    (3s, handled(4, "backup")),
+  ]
 }
 
 test "a held stream stays held through its own outage" {

@@ -5,7 +5,7 @@ import sim
 import tasks
 import ./helpers {
   Book, Entries, FakePlayer, Player, TimedLog, bad, describe_halt, dials, down, endpoint, good,
-  handled, join, lost, monitor_for, now, resumed, status, status_of, stream,
+  handled, join, lost, monitor_for, now, resumed, script, status, status_of, stream,
 }
 
 with breaker
@@ -70,6 +70,35 @@ test "a panic at a clear's line reaches the clear's caller, and the clear stands
   }
 
   expect status_of("main") == status(:stopped, 1, 1) and Log.lines.size == 2
+}
+
+// Wraps the scripted endpoints, and logs a line of its own in the second poll.
+data Chatty {}
+
+Chatty is Endpoints {
+  fn fetch(self, url: Url) -> Endpoints.fetch {
+    answer = Endpoints.fetch(url)
+    if Endpoints.dial_count(url) == 2 { Log.line("provider: fetched") }
+    answer
+  }
+}
+
+test "a panic at a line that the importer's own fetch logs costs that poll" {
+  sim.allow_panics(1)
+  script("a", [(9, bad)])
+  with Log = Touchy { words: ["provider"] } {
+    with Endpoints = Chatty {} {
+      expect monitor_for(1m, () => Book.put("a", breaker.register(stream("a", 3))))
+    }
+  }
+
+  expect now() == 3s and dials("a") == 4 and status_of("a") == status(:halted, 3, 3)
+  expect Player.halted == ["a"]
+  expect Log.lines == [
+    (1s, "provider: fetched"),
+    (1s, `breaker: no reports for a: the poll was stopped: "the work panicked"`),
+    (2s, resumed("a")),
+  ]
 }
 
 type Answer = good | bad | down

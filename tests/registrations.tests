@@ -1,13 +1,14 @@
 // Each registration stands alone, even if another has the same endpoint or the same stream.
 
-import breaker { Endpoints, Stream }
+import breaker { Channel, Endpoints, Stream }
+import system { FakeLog }
 import tasks
 import ./helpers {
-  FakePlayer, Player, bad, bad_numbered, dials, endpoint, good, monitor_for, stream,
+  FakePlayer, Player, bad, bad_numbered, dials, endpoint, good, monitor_for, script, status, stream,
 }
 
 with breaker
-with Player = FakePlayer {}
+with Player = FakePlayer {}, Log = FakeLog.new()
 
 test "each stream has its own counts, window and handler" {
   Endpoints.script(endpoint("a"), [bad, bad, bad, bad])
@@ -84,6 +85,28 @@ test "a halted stream that's registered again starts from zero, and can be halte
 
   expect Player.halted == ["a", "a"]
   expect dials("a") == 6
+}
+
+test "a halted member that's registered again is a new member, and comes last in its channel" {
+  script("main", [(3, bad), (20, good)])
+  script("backup", [(20, good)])
+  news = Channel("news")
+  _ = monitor_for(5s, () => {
+    first = breaker.register(stream("main", 3), news)
+    _ = tasks.sleep(500ms)
+    _ = breaker.register(stream("backup", 3), news)
+    _ = tasks.sleep(1499ms)
+    expect Player.halted.is_empty()
+    _ = tasks.sleep(2ms)
+    expect Player.halted == ["main"]
+    _ = tasks.sleep(1999ms)
+    second = breaker.register(stream("main", 3), news)
+    _ = tasks.sleep(200ms)
+    expect news.ready() == ["backup", "main"]
+    expect first.status() == status(:halted, 3, 3) and second.status() == status(:watching, 0, 0)
+  })
+
+  expect Player.halted == ["main"] and Log.lines.is_empty()
 }
 
 test "a numbered report that one registration has counted is new to another" {

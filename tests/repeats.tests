@@ -1,12 +1,13 @@
 // A numbered report that comes again is counted only once.
 
-import breaker { Reply }
+import breaker { Endpoints, Reply }
 import ./helpers {
-  FakePlayer, Player, bad, bad_numbered, garbled, good_numbered, halting_dial, numbered,
+  Book, Entries, FakePlayer, Player, TimedLog, bad, bad_numbered, dials, endpoint, garbled,
+  good_numbered, halting_dial, monitor_for, now, numbered, status, status_of, stream,
 }
 
 with breaker
-with Player = FakePlayer {}
+with Player = FakePlayer {}, Book = Entries {}, Log = TimedLog { started: Clock.monotonic() }
 
 test "one bad report that's fetched again and again counts once" {
   report = bad_numbered(7)
@@ -33,6 +34,15 @@ test "a cache that's stuck on a good report doesn't keep a degraded stream on th
 
 test "a restarted relay is heard, though it uses the same numbers again" {
   expect halting_dial(3, [1, 2, 3].map(good_numbered) + [1, 2, 3].map(bad_numbered)) == 6
+}
+
+test "a restarted relay's exact copies reset no count, so one bad report then halts its stream" {
+  opening = [1, 2].map(good_numbered)
+  Endpoints.script(endpoint("a"), opening + [3, 4].map(bad_numbered))
+  Endpoints.script(endpoint("a"), opening + [numbered(3, 0.3, 900.0)])
+  expect monitor_for(1m, () => Book.put("a", breaker.register(stream("a", 3))))
+  expect now() == 6s and dials("a") == 7 and status_of("a") == status(:halted, 3, 3)
+  expect Player.halted == ["a"] and Log.lines.is_empty()
 }
 
 test "an earlier number is a new report if either reading differs" {

@@ -5,7 +5,7 @@ import sim
 import tasks
 import ./helpers {
   Book, Entries, FakePlayer, Player, Shutdown, Stop, Stubborn, bad, dials, endpoint, good,
-  halt_after, monitor_for, monitor_until, slow, status, status_of, stream,
+  halt_after, monitor_for, monitor_until, script, slow, status, status_of, stream,
 }
 
 with breaker
@@ -103,6 +103,44 @@ test "a handler that has begun gets 5 s to finish when the monitor stops" {
   })
 
   expect Player.halted.size == if finishes { 1 } else { 0 }
+}
+
+test "a handler finishes if the monitor's body fails, but not if that panics" {
+  does_panic = each(false, true)
+  if does_panic { sim.allow_panics(1) }
+  sim.set_max_delay(0ms)
+  Endpoints.script(endpoint("a"), [bad])
+  started = Clock.monotonic()
+  tasks.isolated(() => breaker.monitor(() => {
+    Book.put("a", breaker.register(Stream { ..stream("a", 1), halt: () => halt_after(3s, "a") }))
+    _ = tasks.sleep(1s)
+    if does_panic { panic("the body's bug") }
+    fail Shutdown {}
+  })) catch _ {}
+
+  expect Clock.monotonic() - started == if does_panic { 1s } else { 3s }
+  _ = tasks.sleep(1m)
+  expect Player.halted.size == if does_panic { 0 } else { 1 }
+  expect status_of("a") == status(:halted, 1, 1)
+}
+
+fn monitor_inner() {
+  breaker.monitor(() => Book.put("inner", breaker.register(stream("inner", 3))))
+}
+
+test "a handler's own monitor stops once the handler's 5 s are up" {
+  sim.set_max_delay(0ms)
+  script("a", [(1, bad)])
+  script("inner", [(20, good)])
+  started = Clock.monotonic()
+  expect breaker.monitor(() => {
+    _ = breaker.register(Stream { ..stream("a", 1), halt: monitor_inner })
+    _ = tasks.sleep(1.5s)
+    fail Shutdown {}
+  }) fails Shutdown {}
+
+  expect Clock.monotonic() - started == 6.5s
+  expect dials("inner") == 7 and status_of("inner") == status(:stopped, 0, 0)
 }
 
 type Seconds = Int where 0 <= it <= 6
