@@ -6,7 +6,7 @@ import sim
 import tasks
 import ./helpers {
   Book, Entries, FakePlayer, Player, Shutdown, Stop, bad, dials, endpoint, good, monitor_for,
-  monitor_until, status, status_of, stream,
+  monitor_until, script, status, status_of, stream,
 }
 
 with breaker
@@ -172,6 +172,25 @@ test "the cancel of a monitor inside another refuses only its own streams" {
   })
 
   expect Player.halted == ["b"] and dials("again") == 0
+}
+
+// No monitor knows of this stop, so only the run that waits for the handler can refuse the stream.
+test "a bare scope that's stopped with a handler at work refuses its background run's stream" {
+  script("first", [(1, bad)])
+  script("again", [(10, good), (3, bad)])
+  started = Clock.monotonic()
+  expect monitor_for(1m, () => tasks.limit_waits(2s, () => runs.scope(() => {
+    _ = breaker.register(Stream {
+      ..stream("first", 1),
+      halt: () => {
+        register_again_after(30s)
+        _ = tasks.sleep(3s)
+      },
+    })
+  })))
+
+  expect Clock.monotonic() - started == 3s
+  expect dials("again") == 0 and status_of("again") == status(:stopped, 0, 0)
 }
 
 // The rest tries generated code, which registers streams from anywhere inside the monitor.
