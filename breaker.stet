@@ -69,18 +69,7 @@ pub type Registration { key: tasks.Notify }
 // Runs `body`, which registers the streams. Returns once `body` has returned and every stream has
 // been halted or unregistered. If `body` fails, all polling stops. So it does if the caller is
 // canceled, once `body` has returned.
-pub fn monitor<E>(body: scope fn() fails E) fails E uses tasks {
-  // A cancel stops the runs without telling any code in the scope, so a task outside it listens.
-  with Cancel = CancelFlag {} {
-    tasks.cancel_when(
-      () => runs.scope(() => run_body(body)),
-      () => {
-        _ = tasks.sleep(forever)
-        Cancel.note()
-      },
-    )
-  }
-}
+pub fn monitor<E>(body: scope fn() fails E) fails E uses tasks { run_until_stopped(body) }
 
 // Starts to poll a stream's endpoint in the background. Call it at any time inside `monitor`, even
 // from a halt handler. Once the monitor has stopped, the stream is never polled. In a channel, it's
@@ -88,17 +77,7 @@ pub fn monitor<E>(body: scope fn() fails E) fails E uses tasks {
 pub fn register(take stream: Stream, channel: Channel? = none) -> Registration
     uses tasks, Log, Endpoints.fetch, Clock, Registry {
   key = tasks.Notify.new()
-  if is_monitor_stopped() { return Registration { key } }
-
-  _ = runs.start(() => {
-    _entry = enter(key, stream.name, channel?.key)
-    _on_stop = runs.on_exit(() => stop(key))  // at once, even if a provider is slow to give up
-    tasks.cancel_when(
-      () => if wait_to_begin() { watch(stream, channel, key, start_handler) },
-      () => { _ = key.wait_until(() => is_stopped(key)) },
-    )
-  })
-
+  if not is_in_late_handler() { start_watching(stream, channel, key) }
   Registration { key }
 }
 

@@ -15,7 +15,7 @@ port Registry {
   status(key: tasks.Notify) readonly -> Status
   ready_names(channel: tasks.Notify) readonly -> List<Text>
 
-  // A handler is late if it was still at work when its monitor stopped.
+  // These keep the late handlers for stopping.stet, which says why they're here.
   note_late(run_number: Int)
   is_late(run_number: Int) readonly -> Bool
 }
@@ -23,7 +23,7 @@ port Registry {
 default Registry = InMemory.new()
 
 // It's locked so that monitors can run on several cores.
-pub locked type InMemory { members: Members, late_runs: Set<Int> = Set() }
+pub locked type InMemory { members: Members, late_handlers: Set<Int> = Set() }
 
 pub fn InMemory.new() -> InMemory { InMemory { members: Members.new() } }
 
@@ -40,12 +40,12 @@ pub InMemory is Registry {
   fn stop(edit self, key: tasks.Notify) { @members.stop(key) }
   fn status(self, key: tasks.Notify) -> Status { @members.status(key) }
   fn ready_names(self, channel: tasks.Notify) -> List<Text> { @members.ready_names(channel) }
-  fn note_late(edit self, run_number: Int) { @late_runs.add(run_number) }
-  fn is_late(self, run_number: Int) -> Bool { @late_runs.has(run_number) }
+  fn note_late(edit self, run_number: Int) { @late_handlers.add(run_number) }
+  fn is_late(self, run_number: Int) -> Bool { @late_handlers.has(run_number) }
 }
 
-// Each call below is in an `atomic` block, which can't be cut off. A simulation takes a bare call
-// for one that can, and would end the stream's run there.
+// Each call of the port is in an `atomic` block, which can't be cut off. A simulation takes a bare
+// call for one that can, and would end the stream's run there.
 
 // A panic in the monitor's body ends its runs without their `on_exit`, but this cleanup still runs.
 unique type Entry { key: tasks.Notify } cleanup stop(key)
@@ -75,14 +75,4 @@ fn is_stopped(key: tasks.Notify) -> Bool { status(key).state is :stopped }
 
 fn ready_names(channel: tasks.Notify) -> List<Text> {
   atomic Registry { Registry.ready_names(channel) }
-}
-
-fn note_late(handler: runs.Run) {
-  atomic Registry { Registry.note_late(handler.number) }
-}
-
-// Whether the caller is a handler whose monitor has stopped.
-fn is_monitor_stopped() -> Bool {
-  run = runs.current() else return false
-  atomic Registry { Registry.is_late(run.number) }
 }

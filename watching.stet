@@ -2,6 +2,18 @@
 
 part of breaker
 
+// The stream gets a run of its own, which ends when it's halted or unregistered, or at a stop.
+fn start_watching(take stream: Stream, channel: Channel?, key: tasks.Notify) {
+  _ = runs.start(() => {
+    _entry = enter(key, stream.name, channel?.key)
+    _on_stop = runs.on_exit(() => stop(key))  // at once, even if a provider is slow to give up
+    tasks.cancel_when(
+      () => if wait_to_begin() { watch(stream, channel, key, start_handler) },
+      () => { _ = key.wait_until(() => is_stopped(key)) },
+    )
+  })
+}
+
 // The prover can't count calls in a function that starts a run, so that step is handed in. The
 // exceptions are for a stream that a handler registers, which has a `watch` of its own.
 fn watch(stream: Stream, channel: Channel?, key: tasks.Notify, start: later fn(Stream)) {
@@ -30,11 +42,7 @@ fn start_handler(stream: Stream) {
       as_cleanup(() => call_handler(stream))
     })
 
-    // Only the monitor's stop ends this wait early. The handler's own run can't hear of that.
-    handler.wait() catch runs.Stopped(_) {
-      note_late(handler)
-      refuse_new_streams()
-    }
+    note_stop_during(handler)
   })
 }
 
