@@ -97,10 +97,7 @@ pub fn Registration.clear(self) -> Bool uses Log, Registry {
   claim Log.line.calls.size == if clear returned :ended_hold(_) { 1 } else { 0 }
 
   clearing = clear(@key)
-  if clearing is :ended_hold(name) {
-    Log.line("breaker: no longer holding {name}: its counts were cleared")
-  }
-
+  if clearing is :ended_hold(name) { log_clear(name) }
   clearing is not :too_late
 }
 

@@ -25,6 +25,11 @@ fn log_hold(name: Str, channel: Channel, verdict: Verdict) {
   }
 }
 
+// Unlike the polling's lines, this one lets a panic in the log reach the clear's caller.
+fn log_clear(name: Str) {
+  Log.line("breaker: no longer holding {name}: its counts were cleared")
+}
+
 // A panic in the importer's log costs just this line. Unlike `tasks.isolated`, this doesn't wait,
 // so no other stream or stop can come between a halt and its handler.
 fn log(line: LogLine) {
