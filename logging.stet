@@ -4,12 +4,12 @@ part of breaker
 
 // A stream with no reports can't be halted, so the operator has to hear of it. Only changes are
 // logged, since an endpoint may be down for hours.
-fn log_change(name: Str, was_usable: Bool, problem: LogLine?) {
-  claim log.calls.size == if was_usable == (problem is none) { 0 } else { 1 }
+fn log_gap(name: Str, had_report: Bool, problem: LogLine?) {
+  claim log.calls.size == if had_report == (problem is none) { 0 } else { 1 }
 
   match problem {
-    some(reason) => if was_usable { log("breaker: no reports for {name}: {reason}") }
-    none => if not was_usable { log("breaker: reports for {name} have resumed") }
+    some(reason) => if had_report { log("breaker: no reports for {name}: {reason}") }
+    none => if not had_report { log("breaker: reports for {name} have resumed") }
   }
 }
 

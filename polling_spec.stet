@@ -59,7 +59,7 @@ spec fn last_counted_at(polls: [Poll?]) -> MonotonicTime {
 }
 
 // Whether the latest poll, if there is one, brought a new report or a repeat that isn't stale yet.
-spec fn is_heard(polls: [Poll?], stale_after: Duration) -> Bool {
+spec fn has_report(polls: [Poll?], stale_after: Duration) -> Bool {
   latest = polls.last() else return true
   earlier = polls[..polls.size - 1]
   some(:report(found, arrived)) = latest else return false
@@ -73,8 +73,8 @@ spec fn is_latest_poll(heard: Heard, stream: Stream) -> Bool {
   is_new = reports_so_far().size > distinct_reports(polls[..polls.size - 1]).size
   match heard {
     :counted(latest) => is_new and latest.describe(reports_so_far(), stream.thresholds)
-    :repeat => not is_new and is_heard(polls, stream.stale_after) and reports_so_far().size > 0
-    :nothing => not is_new and not is_heard(polls, stream.stale_after)
+    :repeat => not is_new and has_report(polls, stream.stale_after) and reports_so_far().size > 0
+    :nothing => not is_new and not has_report(polls, stream.stale_after)
   }
 }
 
@@ -112,4 +112,5 @@ spec fn was_last_too_soon(recorded: [(Heard, Verdict?)]) -> Bool {
 // Whether the stream was unregistered, or the monitor stopped, before a poll could be recorded.
 spec fn is_too_late() -> Bool { record returned :too_late }
 
-spec fn was_canceled() -> Bool { poll returned none or pause returned false or is_too_late() }
+// Whether a poll or a pause was canceled, or the registry said that the stream had ended.
+spec fn was_told_to_stop() -> Bool { poll returned none or pause returned false or is_too_late() }

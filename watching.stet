@@ -19,7 +19,7 @@ fn start_watching(take stream: Stream, channel: Channel?, key: tasks.Notify) {
 fn watch(stream: Stream, channel: Channel?, key: tasks.Notify, start: later fn(Stream)) {
   // A stream is watched until the registry halts it. With no channel, that's once it has degraded.
   // Its handler is started then, only then, and just once.
-  claim halt called or (was_canceled() and not is_due(stream, channel)) except [watch]
+  claim halt called or (was_told_to_stop() and not is_due(stream, channel)) except [watch]
   claim before halt(_, _) { has_degraded(stream) and halt never called } except [watch]
   claim before halt(_, _) { is_halted() } except [watch]
 

@@ -24,7 +24,7 @@ const stale_after = 3
 data Modeled {
   reports: List<(Step, Int)> = [],  // those that were counted, each with its round
   fresh: List<Step> = [],           // those that were counted since its latest clear
-  is_heard: Bool = false,
+  has_report: Bool = false,
   state: State = :watching,
 }
 
@@ -39,7 +39,7 @@ fn Modeled.ends_badly(self, size: Size) -> Bool {
 }
 
 fn Modeled.is_ready(self) -> Bool {
-  @is_live() and @reports.last() is some(last) and not last.0.is_lossy() and @is_heard
+  @is_live() and @reports.last() is some(last) and not last.0.is_lossy() and @has_report
 }
 
 fn Modeled.streak(self, is_excessive: fn(Step) -> Bool) -> Size {
@@ -84,10 +84,10 @@ fn Model.apply(edit self, index: Int, step: Step, round: Int) {
   if not member.is_live() { return }
   match step {
     :leave => member.state = :stopped
-    :down => member.is_heard = false
-    :again => member.is_heard = member.reports.any(r => round - r.1 < stale_after)
+    :down => member.has_report = false
+    :again => member.has_report = member.reports.any(r => round - r.1 < stale_after)
     else => {
-      member.is_heard = true
+      member.has_report = true
       member.reports.push((step, round))
       member.fresh.push(step)
       was_held = member.state is :held
