@@ -4,104 +4,87 @@ part of breaker
 
 // Returns true once the stream is halted, or false if it's unregistered or its monitor stops first.
 fn poll_until_halted(stream: Stream, channel: Channel?, key: tasks.Notify) -> Bool {
-  // It takes a full window of bad reports, and there's no poll after the one that halts it.
+  // It takes a full window of bad reports, so an outage or nonsense alone never halts a stream.
   claim result == is_due(stream, channel)
   claim if result { has_degraded(stream) and is_halted() }
-  claim before poll(_, _) { not is_due(stream, channel) }
-  claim before Endpoints.fetch(dialed) { dialed == stream.endpoint and not is_due(stream, channel) }
-
-  // Just those reports are counted, each once and in order, so a repeat changes neither count.
-  claim before Counts.add(_, added, _) {
-    identical(reports_so_far().get(Counts.add.calls.size), added)
-  }
-
-  // Every dial is a poll's, so no answer is left out of that.
-  claim never uses Endpoints.fetch except [poll]
-
-  // However long an endpoint is down or sends nonsense, that alone never halts its stream.
   claim if result { has_sent_bad_report(stream.thresholds) }
 
-  // The stream's own timing applies, and it only gives up when it's told to.
-  claim before poll(_, timeout) { timeout == stream.timeout }
+  // It polls with the stream's own settings, until that halt or until it's told to stop.
+  claim before poll(_, timeout) { timeout == stream.timeout and not is_due(stream, channel) }
+  claim before Endpoints.fetch(dialed) { dialed == stream.endpoint and not is_due(stream, channel) }
   claim before pause(time) { time == stream.interval }
   claim result or was_told_to_stop()
 
-  // The log is told of every poll that isn't canceled: whether it brought a report, and whether the
-  // one before it did. So a relay that keeps repeating itself is logged, once.
-  claim before log_gap(name, had_report, problem) {
-    polls = polls_so_far()
-    name == stream.name
-      and had_report == has_report(polls[..polls.size - 1], stream.stale_after)
-      and (problem is none) == has_report(polls, stream.stale_after)
-  }
-
-  // So is the registry, along with the streaks that a new report left, and this stream's own
-  // settings.
+  // Each new report is counted once, and the registry and the log are told the truth of every poll.
+  claim before Counts.add(_, added, _) { is_next_to_count(added) }
   claim before record(recorded, heard, window, needs) {
     recorded == key
-      and window == stream.window
-      and needs == (channel?.needs else 0)
+      and are_settings(window, needs, stream, channel)
       and is_latest_poll(heard, stream)
   }
 
-  claim before pause(_) { record.calls.size == poll.calls.size }
-
-  // Each verdict on a member is logged, after any line that its reports have resumed.
+  claim before log_gap(name, had_report, problem) { is_true_gap(name, had_report, problem, stream) }
   claim before log_hold(name, group, verdict) {
-    name == stream.name
-      and group == channel
-      and last record returned recorded
-      and recorded == verdict
-      and log_gap.calls.size == poll.calls.size
+    name == stream.name and group == channel and is_verdict_to_log(verdict)
   }
 
-  claim before pause(_) {
-    log_hold.calls.size == if channel is none { 0 } else { poll.calls.size }
-  }
+  claim before pause(_) { is_every_poll_recorded() and is_every_poll_logged(channel) }
+  claim if result { is_every_poll_logged(channel) }
 
-  claim if result {
-    log_hold.calls.size == if channel is none { 0 } else { poll.calls.size }
-  }
-
+  // No dial or line goes around those claims, or around `log`, which is where a panic is caught.
+  claim never uses Endpoints.fetch except [poll]
   claim never uses Log except [log_gap, log_hold, poll]
-  claim never uses Log except [log, poll]  // which is where a panic is caught
-  claim before pause(_) { log_gap.calls.size == poll.calls.size }
-  claim if result { log_gap.calls.size == poll.calls.size }
+  claim never uses Log except [log, poll]
 
-  var streaks = Counts {}, recent = Recent {}, had_report = true
-  var counted_at = MonotonicTime.distant_past()
+  var counter = Counter {}, had_report = true
   loop {
-    invariant streaks.describe(reports_so_far(), stream.thresholds)
-    invariant channel is not none or not streaks.have_reached(stream.window) or is_too_soon()
-    invariant not is_halted() and not is_too_late()
-    invariant Counts.add.calls.size == reports_so_far().size
-    invariant identical(recent.reports, reports_so_far()[max(0, reports_so_far().size - 64)..])
-    invariant log_gap.calls.size == poll.calls.size and record.calls.size == poll.calls.size
-    invariant log_hold.calls.size == if channel is none { 0 } else { poll.calls.size }
+    invariant counter.is_up_to_date(stream.thresholds)
     invariant had_report == has_report(polls_so_far(), stream.stale_after)
-    invariant counted_at == last_counted_at(polls_so_far())
+    invariant channel is not none
+      or not counter.streaks.have_reached(stream.window)
+      or is_too_soon()
+    invariant not is_halted() and not is_too_late()
+    invariant is_every_poll_recorded() and is_every_poll_logged(channel)
 
     polled = poll(stream.endpoint, stream.timeout, key) else return false
-    var heard: Heard = :repeat
-    if polled is :report(latest, arrived) and not latest.repeats(recent) {
-      streaks.add(latest, stream.thresholds)
-      recent.add(latest)
-      counted_at = arrived
-      heard = :counted(streaks)
+    is_new = counter.count(polled, stream.thresholds)
+    problem = polled.problem(counter.counted_at, stream.stale_after)
+    heard: Heard = if is_new {
+      :counted(counter.streaks)
+    } else if problem is none {
+      :repeat
+    } else {
+      :nothing
     }
 
-    problem = polled.problem(counted_at, stream.stale_after)
-    if problem is not none { heard = :nothing }
     verdict = record(key, heard, stream.window, channel?.needs else 0)
     if verdict is :too_late { return false }
 
     log_gap(stream.name, had_report, problem)
     had_report = problem is none
-
     if channel is some(group) { log_hold(stream.name, group, verdict) }
+
     if verdict is :halted(_) { return true }
     if not pause(stream.interval) { return false }
   }
+}
+
+// What a stream's polling keeps of the reports that it has counted. It knows nothing of clears.
+type Counter {
+  streaks: Counts = Counts {},
+  recent: Recent = Recent {},
+  counted_at: MonotonicTime = MonotonicTime.distant_past(),  // when the last of them arrived
+}
+
+// Returns false, and changes nothing, unless the poll brought a new report.
+fn Counter.count(edit self, polled: Poll, thresholds: Thresholds) -> Bool {
+  :report(latest, arrived) = polled else return false
+  if latest.repeats(@recent) { return false }
+
+  @streaks.add(latest, thresholds)
+  @recent.add(latest)
+  @counted_at = arrived
+  true
 }
 
 // Returns false if the run is canceled.

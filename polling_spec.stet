@@ -78,6 +78,46 @@ spec fn is_latest_poll(heard: Heard, stream: Stream) -> Bool {
   }
 }
 
+// Whether these are the stream's window and its channel's needs, which are 0 if it has no channel.
+spec fn are_settings(window: Int, needs: Int, stream: Stream, channel: Channel?) -> Bool {
+  window == stream.window and needs == (channel?.needs else 0)
+}
+
+// Whether it's the first of the reports so far that hasn't been counted.
+spec fn is_next_to_count(found: Report) -> Bool {
+  identical(reports_so_far().get(Counts.add.calls.size), found)
+}
+
+spec fn Counter.is_up_to_date(self, thresholds: Thresholds) -> Bool {
+  reports = reports_so_far()
+  @streaks.describe(reports, thresholds)
+    and Counts.add.calls.size == reports.size
+    and identical(@recent.reports, reports[max(0, reports.size - 64)..])
+    and @counted_at == last_counted_at(polls_so_far())
+}
+
+// Whether this says whether the latest poll brought a report, and whether the one before it did. So
+// a relay that keeps repeating itself is logged, once.
+spec fn is_true_gap(name: Str, had_report: Bool, problem: LogLine?, stream: Stream) -> Bool {
+  polls = polls_so_far()
+  name == stream.name
+    and had_report == has_report(polls[..polls.size - 1], stream.stale_after)
+    and (problem is none) == has_report(polls, stream.stale_after)
+}
+
+// Whether it's the latest verdict, and comes after any line that the reports have resumed.
+spec fn is_verdict_to_log(verdict: Verdict) -> Bool {
+  last record returned recorded and recorded == verdict and log_gap.calls.size == poll.calls.size
+}
+
+spec fn is_every_poll_recorded() -> Bool { record.calls.size == poll.calls.size }
+
+// Only a member of a channel has holds to log.
+spec fn is_every_poll_logged(channel: Channel?) -> Bool {
+  log_gap.calls.size == poll.calls.size
+    and log_hold.calls.size == if channel is none { 0 } else { poll.calls.size }
+}
+
 spec fn polls_so_far() -> [Poll?] { poll.calls.map(call => call.result else none) }
 
 spec fn reports_so_far() -> [Report] { distinct_reports(polls_so_far()) }
