@@ -14,7 +14,10 @@ pub data Status { state: State, counts: Counts }
 // stream's streaks, which are what its counts would be if it had never been cleared.
 pub type Heard = counted(Counts) | repeat | nothing
 
-// What that did to its stream's state.
+// What that did to its stream's state. `:too_soon` changes nothing either, and is kept apart from
+// `:unchanged` for the polling's proof, which knows nothing of clears. It lets that claim that a
+// full bad window halts a stream with no channel unless the registry says that a clear was too
+// recent.
 pub type Verdict =
   | unchanged
   | held(ready: Size)  // A hold began, with only this many others ready.
@@ -120,11 +123,6 @@ pub fn Members.ready_names(self, channel: Notify) -> List<Text> {
   found.map(((_, name)) => name)
 }
 
-fn Members.ready_count(self, channel: Notify?) -> Size {
-  some(channel_key) = channel else return 0
-  @ready.get(channel_key)?.size else 0
-}
-
 // Takes in a poll and decides in one step, so that two members can't each count on the other.
 pub fn Members.record(
   edit self,
@@ -135,20 +133,12 @@ pub fn Members.record(
 ) -> Verdict {
   spec was = (old self).status(key)
   spec backups = others_ready(old @live, key)
-  spec since = (old @live).get(key)?.since_clear
-  spec is_too_soon = since is some(reports) and reports + 1 < window
+  spec fresh = since_clear_with(heard, (old @live).get(key)?.since_clear)
+  spec is_too_soon = fresh is some(reports) and reports < window
 
   // No stream is halted unless enough of the others are ready, and they're still ready afterward.
   claim if result is :halted(_) { backups >= needs }
   claim are_others_unchanged(old self, self, key)
-
-  // After a clear, it takes a full window of reports since then to hold or halt it.
-  claim if @status(key).state != was.state and @status(key).state is :held | :halted {
-    heard.fills(window) and (since is some(reports) and reports + 1 >= window or since is none)
-  }
-
-  claim (result is :too_soon)
-    == (was.state is :watching | :held and heard is :counted(_) and is_too_soon)
 
   // It's halted, or else held, just when its own counted report leaves a full bad window. Until it
   // has had a window of reports since a clear, it stays as the clear left it.
@@ -165,40 +155,24 @@ pub fn Members.record(
       :held
     }
 
-    now = @status(key)
-    now.state == state
-      and if since is some(reports) {
-        now.counts.loss == min(latest.loss, reports + 1)
-          and now.counts.round_trip == min(latest.round_trip, reports + 1)
-      } else {
-        now.counts == latest
-      }
+    @status(key).state == state and are_counts_since_clear(@status(key).counts, latest, fresh)
   } else {
     @status(key) == was
   }
 
   claim result.is_true_to(was.state, @status(key).state, backups)
+  claim (result is :too_soon)
+    == (was.state is :watching | :held and heard is :counted(_) and is_too_soon)
 
-  // It stays in its channel, where this poll decides whether it has a report.
+  // It stays in its channel, where this poll decides whether it has a report. Only a counted report
+  // moves its streaks, or adds to the reports since a clear.
   claim if @live.get(key) is some(member) {
     (old @live).get(key) is some(earlier)
       and (member.name, member.channel, member.order)
         == (earlier.name, earlier.channel, earlier.order)
       and member.has_report == (heard is :counted(_) | :repeat)
-  }
-
-  // Only a counted report moves its streaks, or adds to the reports since a clear.
-  claim if @live.get(key) is some(member) and (old @live).get(key) is some(earlier) {
-    if heard is :counted(latest) {
-      member.streaks == latest
-        and if since is some(reports) {
-          member.since_clear is some(now) and now == reports + 1
-        } else {
-          member.since_clear is none
-        }
-    } else {
-      member.streaks == earlier.streaks and member.since_clear == since
-    }
+      and member.streaks == (if heard is :counted(latest) { latest } else { earlier.streaks })
+      and member.since_clear == fresh
   }
 
   edit member = @live.get(key) else return :too_late
@@ -208,14 +182,15 @@ pub fn Members.record(
   if member.since_clear is some(reports) and reports < window { return :too_soon }
 
   was_held = member.is_held
-  member.is_held = member.streaks.have_reached(window)
-  if not member.is_held {
+  if not member.streaks.have_reached(window) {
+    member.is_held = false
     return if was_held { :improved } else { :unchanged }
   }
 
   // Its own report was bad, so it isn't one of these.
-  others = @ready_count(member.channel)
+  others = ready_count(@ready, member.channel)
   if others < needs {
+    member.is_held = true
     return if was_held { :unchanged } else { :held(others) }
   }
 
@@ -276,6 +251,11 @@ fn Members.end(edit self, key: Notify, state: State) {
   if status != stopped_while_healthy { @ended[key] = status }
 }
 
+fn ready_count(ready: Map<Notify, Set<Notify>>, channel: Notify?) -> Size {
+  some(channel_key) = channel else return 0
+  ready.get(channel_key)?.size else 0
+}
+
 fn set_ready(edit ready: Map<Notify, Set<Notify>>, channel: Notify?, key: Notify, is_ready: Bool) {
   some(channel_key) = channel else return
   if is_ready {
@@ -303,6 +283,19 @@ spec fn others_ready(live: Map<Notify, Member>, key: Notify) -> Int {
   member = live.get(key) else return 0
   channel = member.channel else return 0
   count_ready(live, channel) - if is_ready_in(member, channel) { 1 } else { 0 }
+}
+
+// How many reports have been counted since the latest clear, if any, once this poll is taken in.
+spec fn since_clear_with(heard: Heard, earlier: Int?) -> Int? {
+  reports = try earlier
+  if heard is :counted(_) { reports + 1 } else { reports }
+}
+
+// Whether the counts are the streaks, cut back to the reports since any clear.
+spec fn are_counts_since_clear(counts: Counts, streaks: Counts, since_clear: Int?) -> Bool {
+  reports = since_clear else return counts == streaks
+  counts.loss == min(streaks.loss, reports)
+    and counts.round_trip == min(streaks.round_trip, reports)
 }
 
 spec fn is_listed(ready: Map<Notify, Set<Notify>>, channel: Notify, key: Notify) -> Bool {
