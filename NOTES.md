@@ -41,9 +41,7 @@ There are no open questions about the spec.
 - A report that gives one of its three fields twice is malformed.
 - Each registration has its own counts and handler. If two share an endpoint, halting one doesn't
   stop the other from dialing it. Registering a halted stream again starts it from zero.
-- A handler doesn't begin once its stream is unregistered. One that has begun isn't interrupted by
-  that, and has 5 s to finish if the monitor is canceled or fails. A panic in the monitor's body ends
-  it at once.
+- A handler doesn't begin once its stream is unregistered. One that has begun isn't interrupted by that.
 - A stream that a handler registers after the monitor has stopped is stopped from the start. One that
   a background run registers then may be watching for an instant, though it's never polled.
 - A panic in a poll counts as an unreachable endpoint, and the polling goes on. That includes a panic at

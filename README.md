@@ -123,7 +123,7 @@ Code that gets no defaults, such as an export, writes `with breaker.Registry = b
 
 ## Stopping the monitor
 A failure or a panic in the monitor's body stops all polling. So does a cancel or a deadline, once the
-body has returned. A handler that has begun gets 5 s to finish, unless the body panicked.
+body has returned. A handler that has begun gets 5 s to finish, but a panic in the body ends it at once.
 
 A stream that's registered once the monitor has stopped is never polled, whether a handler or your own
 background work (`runs.start`) registered it. It ends up stopped, with counts of 0 and 0. A stop cancels
